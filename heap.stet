@@ -1,5 +1,9 @@
 // The simulated heap: pages of equal objects, each with some links and some words. It knows nothing
 // of time or of orders.
+//
+// A cycle marks what's reachable and then sweeps the rest. A swept cell is dirty until it's
+// cleared, and only then is it free. All of that is done in work units, and the heap is usable
+// between any two of them, because while marking goes on, storing a reference marks its target.
 
 // One u64 has a bit for each object of a page.
 pub const objects_per_page = 64
@@ -19,8 +23,14 @@ pub data Layout {
 // was collected is never mistaken for the one that took its place.
 pub type Ref { cell: u32, serial: Int }
 
-// A cell that isn't used is free, and holds only zeros.
-type Page { used: u64 = 0 }
+// The kinds of work. One unit of marking follows one root or all the links of one object, one unit
+// of sweeping sorts one page into live and dead, and one unit of clearing zeroes one dead object.
+pub type Work = mark | sweep | clear
+
+pub type Phase = resting | marking | sweeping
+
+// A cell that's neither used nor dirty is free, and holds only zeros.
+type Page { used: u64 = 0, dirty: u64 = 0, marked: u64 = 0, held: u64 = 0 }
 
 // A root or a link is stored as its target's cell plus one, so that a cleared cell links to
 // nothing.
@@ -32,8 +42,23 @@ pub type Heap {
   pages: List<Page>,
   roots: List<Int>,
   open_pages: List<u32>,  // The pages that have a free cell.
+  dirty_pages: List<u32> = [],
+  untraced: List<u32> = [],  // The marked cells whose links haven't been followed yet.
+
+  // The cells that were made or unlinked since `release`. They count as roots, since the caller may
+  // have them in local variables, where marking can't look.
+  held: List<u32> = [],
+
+  pub readonly phase: Phase = :resting,
+  next_root: Size = 0,
+  next_held: Size = 0,
+  next_page: Size = 0,  // While sweeping, the pages before this one are done.
   pub readonly free: Size,
   pub readonly allocated: Int = 0,  // How many objects have ever been made.
+  allocated_before_cycle: Int = 0,
+
+  // If this is false, a new cycle would find nothing that the latest one doesn't.
+  pub readonly may_have_garbage: Bool = false,
 }
 
 pub fn Layout.capacity(self) -> Size { @pages * objects_per_page }
@@ -47,6 +72,8 @@ fn bit_of(cell: u32) -> u64 { u64(1) << Int(cell % objects_per_page) }
 fn first_cell(page: u32, cells: u64) -> u32 {
   u32(Int(page) * objects_per_page + cells.trailing_zeros())
 }
+
+fn Page.free_cells(self) -> u64 { ~(@used | @dirty) }
 
 pub fn Heap.new(layout: Layout) -> Heap {
   Heap {
@@ -64,31 +91,43 @@ pub fn Heap.allocate(edit self) -> Ref {
   require @free > 0
 
   index = @open_pages.last() else panic("a free cell is on an open page")
+  is_unswept = @is_unswept(index)
   edit page = @pages[index]
-  cell = first_cell(index, ~page.used)
+  cell = first_cell(index, page.free_cells())
   page.used |= bit_of(cell)
-  if ~page.used == 0 { @open_pages.pop() }
+  if is_unswept { page.marked |= bit_of(cell) }
+  if page.free_cells() == 0 { @open_pages.pop() }
+  @hold(cell)
   @free -= 1
   @allocated += 1
   @memory[@address(cell)] = @allocated
   Ref { cell, serial: @allocated }
 }
 
+// An object that marking didn't reach is dead from then on, even before its page is swept, since
+// what it links to may be gone already.
 pub fn Heap.is_live(self, object: Ref) -> Bool {
-  page = @pages.get(page_of(object.cell)) else return false
-  (page.used & bit_of(object.cell)) != 0 and @memory[@address(object.cell)] == object.serial
+  index = page_of(object.cell)
+  page = @pages.get(index) else return false
+  live = if @is_unswept(index) { page.marked } else { page.used }
+  (live & bit_of(object.cell)) != 0 and @memory[@address(object.cell)] == object.serial
 }
 
 pub fn Heap.root(self, index: Int) -> Ref? { @decode(@roots[index]) }
 
-pub fn Heap.set_root(edit self, index: Int, target: Ref?) { @roots[index] = @encode(target) }
+pub fn Heap.set_root(edit self, index: Int, target: Ref?) {
+  link = @encode(target)
+  @note_store(replace(edit @roots[index], link), link)
+}
 
 pub fn Heap.link(self, object: Ref, index: Int) -> Ref? {
   @decode(@memory[@link_address(object, index)])
 }
 
 pub fn Heap.set_link(edit self, object: Ref, index: Int, target: Ref?) {
-  @memory[@link_address(object, index)] = @encode(target)
+  link = @encode(target)
+  address = @link_address(object, index)
+  @note_store(replace(edit @memory[address], link), link)
 }
 
 pub fn Heap.word(self, object: Ref, index: Int) -> Int { @memory[@word_address(object, index)] }
@@ -96,6 +135,138 @@ pub fn Heap.word(self, object: Ref, index: Int) -> Int { @memory[@word_address(o
 pub fn Heap.set_word(edit self, object: Ref, index: Int, value: Int) {
   @memory[@word_address(object, index)] = value
 }
+
+// Says that the caller now needs only what the roots lead to.
+pub fn Heap.release(edit self) {
+  if not @held.is_empty() { @may_have_garbage = true }
+  for cell in @held { @pages[page_of(cell)].held = 0 }
+  @held.clear()
+  @next_held = 0
+}
+
+pub fn Heap.allocated_since_cycle_began(self) -> Int { @allocated - @allocated_before_cycle }
+
+// The most units that a piece of this work could take now: all the unswept pages, the dead objects
+// of one page, or for marking, whose size isn't known, `limit`. It's never more than `limit`.
+pub fn Heap.units_ready(self, work: Work, limit: Size) -> Size {
+  match work {
+    :mark => if @phase is :marking or (@phase is :resting and @may_have_garbage) {
+      limit
+    } else {
+      0
+    }
+    :sweep => if @phase is :sweeping { min(@pages.size - @next_page, limit) } else { 0 }
+    :clear => if @dirty_pages.last() is some(index) {
+      min(@pages[index].dirty.count_ones(), limit)
+    } else {
+      0
+    }
+  }
+}
+
+// Does `limit` units of work, or fewer if that kind runs out, and returns how many. Marking begins
+// a cycle if none is under way.
+pub fn Heap.work(edit self, work: Work, limit: Size) -> Size {
+  if work is :mark and @phase is :resting and @may_have_garbage { @begin_cycle() }
+
+  var done = 0
+  match work {
+    :mark => while done < limit and @phase is :marking {
+      @mark_one()
+      done += 1
+    }
+    :sweep => while done < limit and @phase is :sweeping {
+      @sweep_one()
+      done += 1
+    }
+    :clear => while done < limit and @dirty_pages.last() is some(index) {
+      @clear_one(index)
+      done += 1
+    }
+  }
+
+  done
+}
+
+// The last sweep left every mark off, so this takes no work.
+fn Heap.begin_cycle(edit self) {
+  @phase = :marking
+  @next_root = 0
+  @next_held = 0
+  @allocated_before_cycle = @allocated
+  @may_have_garbage = false
+}
+
+// The last unit of a cycle's marking is the one that finds nothing left.
+fn Heap.mark_one(edit self) {
+  if @untraced.pop() is some(cell) {
+    first = @address(cell) + 1
+    for address in first..first + Int(@layout.links) { @mark_target(@memory[address]) }
+  } else if @next_root < @roots.size {
+    @mark_target(@roots[@next_root])
+    @next_root += 1
+  } else if @next_held < @held.size {
+    @mark(@held[@next_held])
+    @next_held += 1
+  } else {
+    @phase = :sweeping
+    @next_page = 0
+  }
+}
+
+fn Heap.sweep_one(edit self) {
+  edit page = @pages[@next_page]
+  dead = page.used & ~page.marked
+  if page.dirty == 0 and dead != 0 { @dirty_pages.push(u32(@next_page)) }
+  page.dirty |= dead
+  page.used = page.marked
+  page.marked = 0
+  @next_page += 1
+  if @next_page == @pages.size { @phase = :resting }
+}
+
+fn Heap.clear_one(edit self, index: u32) {
+  cell = first_cell(index, @pages[index].dirty)
+  start = @address(cell)
+  @memory[start..start + @layout.cell_size()].fill(0)
+
+  edit page = @pages[index]
+  if page.free_cells() == 0 { @open_pages.push(index) }
+  page.dirty &= ~bit_of(cell)
+  if page.dirty == 0 { @dirty_pages.pop() }
+  @free += 1
+}
+
+fn Heap.note_store(edit self, old_link: Int, new_link: Int) {
+  if old_link != no_link { @hold(u32(old_link - 1)) }
+  if new_link != no_link and @phase is :marking {
+    // Marking may have passed this slot already, and won't come back to it.
+    @mark(u32(new_link - 1))
+
+    // The slot may belong to garbage, and then it takes another cycle to undo that mark.
+    @hold(u32(new_link - 1))
+  }
+}
+
+fn Heap.hold(edit self, cell: u32) {
+  edit page = @pages[page_of(cell)]
+  if (page.held & bit_of(cell)) != 0 { return }
+  page.held |= bit_of(cell)
+  @held.push(cell)
+}
+
+fn Heap.mark_target(edit self, link: Int) {
+  if link != no_link { @mark(u32(link - 1)) }
+}
+
+fn Heap.mark(edit self, cell: u32) {
+  edit page = @pages[page_of(cell)]
+  if (page.marked & bit_of(cell)) != 0 { return }
+  page.marked |= bit_of(cell)
+  @untraced.push(cell)
+}
+
+fn Heap.is_unswept(self, page: u32) -> Bool { @phase is :sweeping and page >= @next_page }
 
 fn Heap.address(self, cell: u32) -> Int { Int(cell) * @layout.cell_size() }
 

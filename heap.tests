@@ -1,3 +1,4 @@
+import random
 import sim
 import tasks
 
@@ -27,4 +28,166 @@ test "a slot past an object's end can't reach its neighbor" {
   sim.allow_panics(2)
   expect tasks.isolated(() => heap.link(object, link)) fails tasks.StopReport { .. }
   expect tasks.isolated(() => heap.word(object, word)) fails tasks.StopReport { .. }
+}
+
+// Works until there's nothing left to do.
+fn Heap.settle(edit self) {
+  while Work.all.sum(work => @work(work, 1000)) > 0 {}
+}
+
+test "a ring is kept while a root leads to it, and collected afterward" {
+  var heap = Heap.new(Layout { pages: 1 })
+  a = heap.allocate()
+  b = heap.allocate()
+  heap.set_link(a, 0, b)
+  heap.set_link(b, 0, a)
+  heap.set_root(3, a)
+  heap.release()
+  heap.settle()
+  expect heap.is_live(a) and heap.is_live(b) and heap.free == 62
+
+  heap.set_root(3, none)
+  heap.release()
+  heap.settle()
+  expect not heap.is_live(a) and not heap.is_live(b) and heap.free == 64
+}
+
+test "a collected object's cell comes back blank, and its Ref stays dead" {
+  var heap = Heap.new(Layout { pages: 1 })
+  first = heap.allocate()
+  heap.set_word(first, 0, 9)
+  heap.set_link(first, 0, first)
+  heap.release()
+  heap.settle()
+  second = heap.allocate()
+  expect second.cell == first.cell and heap.word(second, 0) == 0 and heap.link(second, 0) is none
+  expect not heap.is_live(first)
+
+  sim.allow_panics(1)
+  expect tasks.isolated(() => heap.word(first, 0)) fails tasks.StopReport { .. }
+}
+
+test "an object that's moved behind the marker survives, wherever marking stopped" {
+  var heap = Heap.new(Layout { pages: 1, roots: 2 })
+  (early, late, moved) = (heap.allocate(), heap.allocate(), heap.allocate())
+  heap.set_root(0, early)
+  heap.set_root(1, late)
+  heap.set_link(late, 0, moved)
+  heap.release()
+
+  _ = heap.work(:mark, each(0..8))
+  heap.set_link(late, 0, none)
+  if each(true, false) { heap.set_link(early, 0, moved) } else { heap.set_link(moved, 0, early) }
+  if heap.link(early, 0) is none { heap.set_root(0, moved) }
+  heap.release()
+  heap.settle()
+  expect heap.is_live(moved) and heap.is_live(early) and heap.free == 61
+}
+
+test "what was made or unlinked since the last release outlives a whole cycle" {
+  var heap = Heap.new(Layout { pages: 1 })
+  unlinked = heap.allocate()
+  heap.set_root(0, unlinked)
+  heap.release()
+  heap.set_root(0, none)
+  made = heap.allocate()
+  heap.settle()
+  expect heap.is_live(unlinked) and heap.is_live(made)
+}
+
+// The plain version is a graph that never frees anything. An object is its position in `objects`.
+data Plain { objects: List<PlainObject> = [], roots: [Int?; 3] = [none; 3], held: List<Int> = [] }
+data PlainObject { ref: Ref, links: [Int?; 2] = [none; 2], word: Int }
+
+fn Plain.reachable(self) -> List<Int> {
+  var found = Set.of(@held), pending = found.keys()
+  for root in @roots {
+    if root is some(id) and found.add(id) { pending.push(id) }
+  }
+
+  while pending.pop() is some(id) {
+    for link in @objects[id].links {
+      if link is some(next) and found.add(next) { pending.push(next) }
+    }
+  }
+
+  found.keys()
+}
+
+fn Plain.ref(self, id: Int?) -> Ref? { @objects[try id].ref }
+
+fn Plain.hold(edit self, id: Int?) {
+  if id is some(held) { @held.push(held) }
+}
+
+fn expect_same(heap: Heap, plain: Plain, reachable: [Int]) {
+  for index, root in plain.roots { expect heap.root(index) == plain.ref(root) }
+  for id in reachable {
+    object = plain.objects[id]
+    expect heap.is_live(object.ref) and heap.word(object.ref, 0) == object.word
+    for index, link in object.links { expect heap.link(object.ref, index) == plain.ref(link) }
+  }
+}
+
+test "with work cut off anywhere, the heap agrees with a graph that frees nothing" (seed: u32) {
+  var rng = random.new(seed), plain = Plain {}
+  var heap = Heap.new(Layout { pages: 3, links: 2, words: 1, roots: 3 })
+  for _ in 0..500 {
+    reachable = plain.reachable()
+    expect_same(heap, plain, reachable)
+
+    // Now and then the target is garbage that hasn't been found yet, which brings it back.
+    var target = if rng.chance(0.1) { none } else { rng.choice(reachable) }
+    if rng.chance(0.2) and not plain.objects.is_empty() {
+      id = rng.below(plain.objects.size)
+      if heap.is_live(plain.objects[id].ref) { target = id }
+    }
+
+    match rng.below(10) {
+      0 | 1 => for _ in 0..min(rng.between(1, 8), heap.free) {
+        ref = heap.allocate()
+        expect heap.word(ref, 0) == 0
+        heap.set_word(ref, 0, plain.objects.size + 1)
+        plain.hold(plain.objects.size)
+        plain.objects.push(PlainObject { ref, word: plain.objects.size + 1 })
+      }
+      2 | 3 | 4 => if rng.choice(reachable) is some(id) {
+        index = rng.below(2)
+        heap.set_link(plain.objects[id].ref, index, plain.ref(target))
+        plain.hold(replace(edit plain.objects[id].links[index], target))
+      }
+      5 => {
+        index = rng.below(3)
+        heap.set_root(index, plain.ref(target))
+        plain.hold(replace(edit plain.roots[index], target))
+      }
+      6 => {
+        heap.release()
+        plain.held.clear()
+      }
+      else => {
+        _ = heap.work(:mark, rng.below(12))
+        _ = heap.work(:sweep, rng.below(2))
+        _ = heap.work(:clear, rng.below(12))
+      }
+    }
+  }
+
+  // No garbage is left behind, either.
+  heap.release()
+  plain.held.clear()
+  heap.settle()
+  expect_same(heap, plain, plain.reachable())
+  expect heap.free == 3 * 64 - plain.reachable().size
+}
+
+test "garbage that was marked by being stored in other garbage is found by the next cycle" {
+  var heap = Heap.new(Layout { pages: 1 })
+  (a, b) = (heap.allocate(), heap.allocate())
+  heap.release()
+  _ = heap.work(:mark, 1)
+  heap.set_link(a, 0, b)
+  heap.release()
+  heap.settle()
+  expect heap.free == 64
 }
