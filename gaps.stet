@@ -1,0 +1,65 @@
+// Learns the lengths of recent quiet gaps, and predicts whether the present one will last.
+//
+// In bursty traffic most gaps are the short ones inside a burst, so their average says little. What
+// tells a lull from those is how long it has lasted already. So each prediction asks: of the recent
+// gaps that got this far, how many went on long enough for the chore?
+
+import ./ticks { Ticks }
+
+pub type Window = Int where 1 <= it <= 1 << 32
+pub type Percent = Int where 0 <= it <= 100
+
+pub type Gaps {
+  window: Window,
+  recent: List<Ticks> = [],  // A ring, once it's full.
+  oldest: Size = 0,
+  sorted: List<Ticks> = [],
+}
+
+pub fn Gaps.new(window: Window) -> Gaps { Gaps { window } }
+
+// Remembers a gap that has ended, and forgets the oldest one if the window is full.
+pub fn Gaps.record(edit self, gap: Ticks) {
+  at = @count_below(gap)
+  if @recent.size < @window {
+    @recent.push(gap)
+    @sorted.insert(at, gap)
+    return
+  }
+
+  forgotten = @count_below(replace(edit @recent[@oldest], gap))
+  @oldest = if @oldest + 1 < @window { @oldest + 1 } else { 0 }
+
+  // Only the lengths between the old gap's and the new one's have to move.
+  if at <= forgotten {
+    @sorted.copy_items(at, at + 1, forgotten - at)
+    @sorted[at] = gap
+  } else {
+    @sorted.copy_items(forgotten + 1, forgotten, at - 1 - forgotten)
+    @sorted[at - 1] = gap
+  }
+}
+
+// Returns how long the present gap has to have lasted before a chore of `length` is likely to fit.
+// That's `quiet`, which is how long it has lasted so far, if the chore is likely to fit at once.
+//
+// It's likely to fit if, of the remembered gaps that lasted longer, at least `confidence` percent
+// had room for it. A gap that outlasts them all is expected to go on for as long again as it has
+// outlasted them. With a confidence of 0, everything fits.
+pub fn Gaps.first_fit(self, quiet: Ticks, length: Ticks, confidence: Percent) -> Int {
+  if confidence == 0 { return quiet }
+
+  var from = quiet
+  loop {
+    longer = @sorted.size - @count_below(from + 1)
+    if longer == 0 { return max(from, (@sorted.last() else 0) + length) }
+    roomy = @sorted.size - @count_below(from + length)
+    if roomy * 100 >= longer * confidence { return from }
+
+    // Waiting never adds a roomy gap, so nothing fits until few enough are still in the running.
+    few_enough = roomy * 100 / confidence
+    from = @sorted[@sorted.size - 1 - few_enough]
+  }
+}
+
+fn Gaps.count_below(self, length: Int) -> Size { @sorted.partition_point(gap => gap < length) }
