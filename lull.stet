@@ -6,6 +6,7 @@
 
 pub module
 
+import ./gaps { Gaps }
 import ./heap { Heap }
 import ./policy { Plan }
 import ./ticks
@@ -20,6 +21,8 @@ pub type Units = policy.Units
 pub type Ticks = ticks.Ticks
 pub type Settings = policy.Settings
 pub type Costs = policy.Costs
+pub type Window = gaps.Window
+pub type Percent = gaps.Percent
 pub type Reason = policy.Reason
 pub type Layout = heap.Layout
 pub type Ref = heap.Ref
@@ -34,7 +37,8 @@ pub data Chore {
   start: Int,
   end: Int,
   units: Size,
-  free: Size,  // How many objects were free when it started.
+  free: Size,                 // How many objects were free when it started.
+  was_dropped: Bool = false,  // It stopped short for an order. The work that it did is kept.
 }
 
 // Every object is reachable, or was made or unlinked by the order that's being served.
@@ -47,6 +51,7 @@ OutOfMemory is Shown {
 pub type Collector {
   pub readonly settings: Settings,
   heap: Heap,
+  gaps: Gaps,
   timeline: Timeline,
 
   // The chores of the latest order: those in the gap before it, and then those that it forced.
@@ -54,7 +59,12 @@ pub type Collector {
 }
 
 pub fn Collector.new(settings: Settings = Settings {}) -> Collector {
-  Collector { settings, heap: Heap.new(settings.layout), timeline: Timeline.new() }
+  Collector {
+    settings,
+    heap: Heap.new(settings.layout),
+    gaps: Gaps.new(settings.window),
+    timeline: Timeline.new(),
+  }
 }
 
 pub fn Collector.now(self) -> Int { @timeline.now }
@@ -65,13 +75,20 @@ pub fn Collector.free(self) -> Size { @heap.free }
 // Whether an order has begun and not yet finished. Only then may the heap be changed.
 pub fn Collector.is_serving(self) -> Bool { @timeline.order is not none }
 
-// Lets time pass until the engine can turn to an order that arrives at `arrival`. It fails, and
-// changes nothing, if that's before the previous order's arrival.
+// Lets time pass until the engine can turn to an order that arrives at `arrival`, and does chores
+// in the gap. It fails, and changes nothing, if that's before the previous order's arrival.
 pub fn Collector.begin(edit self, arrival: Ticks) fails TimeError {
   require not @is_serving()
 
   @timeline.check_arrival(arrival)
   @chores.clear()
+
+  // The wait for the first order isn't a gap, and nor is there one if the order had to queue.
+  if @timeline.last_arrival is not none and arrival > @timeline.last_finish {
+    @use_gap(arrival)
+    @gaps.record(arrival - @timeline.last_finish)
+  }
+
   @timeline.begin(arrival)
 }
 
@@ -128,9 +145,39 @@ pub fn Collector.set_word(edit self, object: Ref, index: Int, value: Int) {
   @heap.set_word(object, index, value)
 }
 
+// The simulation knows when the gap ends, but uses that only to say whether the order has come yet.
+fn Collector.use_gap(edit self, arrival: Ticks) {
+  began = @timeline.last_finish
+  while @timeline.now < arrival {
+    (plan, wait) = policy.optional_chore(@settings, @heap, @gaps, @timeline.now - began) else return
+    if wait >= arrival - began { return }
+    @timeline.idle_until(began + wait)
+    @try_chore(plan, arrival)
+  }
+}
+
+// Does an optional chore, but drops it at the first look that finds an order waiting.
+fn Collector.try_chore(edit self, plan: Plan, arrival: Ticks) {
+  (start, free) = (@timeline.now, @heap.free)
+  var units = 0, has_more = true
+  while has_more and @timeline.now < arrival {
+    units += @work(plan.work, min(@settings.yield_units, plan.units - units))
+    has_more = units < plan.units and @heap.units_ready(plan.work, 1) > 0
+  }
+
+  (work, reason, end) = (plan.work, plan.reason, @timeline.now)
+  @chores.push(Chore { work, reason, start, end, units, free, was_dropped: has_more })
+}
+
 fn Collector.force(edit self, plan: Plan) {
   (start, free) = (@timeline.now, @heap.free)
-  units = @heap.work(plan.work, plan.units)
-  @timeline.spend_on_chore(units * @settings.costs.of(plan.work))
+  units = @work(plan.work, plan.units)
   @chores.push(Chore { work: plan.work, reason: :forced, start, end: @timeline.now, units, free })
+}
+
+// All of the collector's work is done here, so none of it escapes the clock.
+fn Collector.work(edit self, work: Work, limit: Size) -> Size {
+  units = @heap.work(work, limit)
+  @timeline.spend_on_chore(units * @settings.costs.of(work))
+  units
 }

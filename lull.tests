@@ -1,3 +1,5 @@
+import random
+
 fn one_page(reserve: Size) -> Settings {
   Settings { layout: Layout { pages: 1, roots: 1 }, reserve }
 }
@@ -64,4 +66,187 @@ test "an order that's out of order is refused, and the next one is served" {
   _ = collector.litter(50, 1)
   expect collector.begin(49) fails :out_of_order(49, 50)
   expect collector.litter(50, 1).finished() == 70
+}
+
+// Marking an empty graph takes 31 ticks, and a cycle is always due.
+const roomy = Settings {
+  layout: Layout { pages: 4, roots: 30 },
+  costs: Costs { mark: 1, sweep: 1, clear: 1 },
+  reserve: 8,
+  margin: 8,
+  collect_after: 1,
+  chore_units: 32,
+  yield_units: 4,
+}
+
+// Serves an order that arrives `gap` ticks after the last one finished.
+fn Collector.after_gap(edit self, gap: Ticks, objects: Int) -> Receipt {
+  @litter(@now() + gap, objects)
+}
+
+fn trained(settings: Settings, gaps: [Ticks]) -> Collector {
+  var collector = Collector.new(settings)
+  _ = collector.litter(0, 0)
+  for gap in gaps { _ = collector.after_gap(gap, 0) }
+  collector
+}
+
+test "chores stay out of a burst, and are done in the lull after it" {
+  var collector = trained(roomy, [3, 5, 4, 500, 5, 2, 600])
+  for gap in [4, 5, 3] {
+    expect collector.after_gap(gap, 10).delay() == 0 and collector.chores.is_empty()
+  }
+
+  lull_began = collector.now()
+  expect collector.after_gap(400, 0).delay() == 0
+  expect collector.chores.map(chore => chore.work) == [:mark, :sweep, :clear]
+  expect collector.chores[0].start == lull_began + 5 and collector.free() == 256
+}
+
+test "an order that comes too soon drops the chore, which a later gap takes up" {
+  var collector = trained(roomy, [500, 500])
+  _ = collector.after_gap(500, 10)
+  start = collector.now()
+  expect collector.after_gap(9, 0).overrun == 3
+  dropped = Chore { work: :mark, reason: :predicted, start, end: start + 12, units: 12, free: 246 }
+  expect collector.chores == [Chore { ..dropped, was_dropped: true }]
+
+  _ = collector.after_gap(500, 0)
+  expect collector.chores[0].units == 31 - 12 and collector.free() == 256
+}
+
+test "a chore doesn't start on the tick that an order arrives" {
+  var collector = trained(roomy, [5, 500])
+  _ = collector.after_gap(0, 1)
+  expect collector.after_gap(5, 0).delay() == 0 and collector.chores.is_empty()
+}
+
+test "a chore that wouldn't fit is passed over for one that would" {
+  var collector = trained(Settings { ..roomy, costs: Costs { ..roomy.costs, clear: 20 } }, [35, 35])
+  _ = collector.after_gap(35, 3)
+
+  // Clearing comes first by rights, but three objects would take 60 ticks.
+  for _ in 0..2 {
+    expect collector.after_gap(35, 1).delay() == 0
+    expect collector.chores.map(chore => chore.work) == [:mark, :sweep]
+  }
+}
+
+test "near the reserve a chore starts in a gap that's too short, and still yields" {
+  var collector = trained(roomy, [2, 2, 2])
+  _ = collector.after_gap(2, 256 - 17)
+  expect collector.after_gap(2, 1).delay() == 0 and collector.chores.is_empty()
+  expect collector.after_gap(2, 0).overrun == 2 and collector.chores[0].reason == :urgent
+}
+
+test "no cycle begins until one is due, and an endless gap gets just one" {
+  var collector = trained(Settings { ..roomy, collect_after: 10 }, [500])
+  _ = collector.after_gap(500, 9)
+  _ = collector.after_gap(500, 1)
+  expect collector.chores.is_empty()
+  _ = collector.after_gap(1 << 61, 0)
+  expect collector.chores.size == 3
+}
+
+fn any_settings(edit rng: random.Rng) -> Settings {
+  Settings {
+    layout: Layout { pages: rng.between(2, 4), roots: 4 },
+    costs: Costs { mark: rng.between(1, 9), sweep: rng.between(1, 9), clear: rng.between(1, 9) },
+    reserve: rng.below(100),
+    margin: rng.below(40),
+    collect_after: rng.below(150),
+    chore_units: rng.between(1, 30),
+    yield_units: rng.between(1, 8),
+    window: rng.between(1, 20),
+    confidence: rng.between(0, 100),
+  }
+}
+
+fn any_gap(edit rng: random.Rng) -> Int {
+  if rng.chance(0.1) { rng.below(1500) } else { rng.below(25) }
+}
+
+// Replaces the list at one root with up to 12 objects, each of which holds the list's size.
+fn Collector.replace_a_list(edit self, edit rng: random.Rng) {
+  size = rng.below(13)
+  var head: Ref? = none
+  for _ in 0..size {
+    object = @allocate()
+    @set_link(object, 0, head)
+    @set_word(object, 0, size)
+    head = object
+  }
+
+  @set_root(rng.below(4), head)
+}
+
+fn Collector.has_whole_lists(self) -> Bool {
+  for root in 0..4 {
+    var sizes = List<Int>(), next = @root(root)
+    while next is some(object) {
+      sizes.push(@word(object, 0))
+      next = @link(object, 0)
+    }
+
+    if sizes.any(size => size != sizes.size) { return false }
+  }
+
+  true
+}
+
+test "any stream keeps the rules on waiting, yielding and exact delays" (seed: u32) {
+  var rng = random.new(seed)
+  settings = any_settings(edit rng)
+  var collector = Collector.new(settings), arrival = 0
+
+  // When the engine is next free, going by the chores alone, and when it would be with none.
+  var busy_until = 0, undisturbed = 0
+  for _ in 0..150 {
+    arrival += any_gap(edit rng)
+    service = rng.below(15)
+    collector.begin(arrival)
+    collector.replace_a_list(edit rng)
+    receipt = collector.finish(service)
+    expect collector.has_whole_lists()
+
+    for chore in collector.chores {
+      ticks_per_unit = match chore.work {
+        :mark => settings.costs.mark
+        :sweep => settings.costs.sweep
+        :clear => settings.costs.clear
+      }
+
+      expect chore.start >= busy_until and 1 <= chore.units <= settings.chore_units
+      expect chore.end - chore.start == chore.units * ticks_per_unit
+      if chore.reason is :forced {
+        expect chore.free <= settings.reserve and chore.start == max(arrival, busy_until)
+      } else {
+        expect chore.start < arrival and chore.end - arrival < settings.yield_units * ticks_per_unit
+        expect (chore.reason is :urgent) == (chore.free <= settings.reserve + settings.margin)
+      }
+
+      if chore.was_dropped { expect chore.end >= arrival }
+      busy_until = chore.end
+    }
+
+    busy_until = max(busy_until, arrival) + service
+    undisturbed = max(undisturbed, arrival) + service
+    expect receipt.finished() == busy_until and receipt.delay() == busy_until - undisturbed
+  }
+}
+
+test "until an order arrives, the chores are the same whenever it will" (seed: u32) {
+  var rng = random.new(seed)
+  var collector = Collector.new(any_settings(edit rng)), arrival = 0
+  for _ in 0..150 {
+    arrival += any_gap(edit rng)
+    var later = copy collector
+    later.begin(arrival + 1 + any_gap(edit rng))
+    collector.begin(arrival)
+    expect collector.chores.map(chore => (chore.work, chore.start))
+      == later.chores.filter(chore => chore.start < arrival).map(chore => (chore.work, chore.start))
+
+    collector.replace_a_list(edit rng)
+    _ = collector.finish(rng.below(15))
+  }
 }

@@ -1,6 +1,8 @@
 // Decides which chore to do. Nothing here is told when the next order will arrive.
 
+import ./gaps { Gaps, Percent, Window }
 import ./heap { Heap, Layout, Work }
+import ./ticks { Ticks }
 
 // With both of these at their limits, a chore's length is still a Ticks.
 pub type Units = Int where 1 <= it <= 1 << 30
@@ -17,11 +19,20 @@ pub data Costs {
 pub data Settings {
   layout: Layout = Layout {},
   costs: Costs = Costs {},
-  reserve: Size = 2048,     // With this much free or less, each allocation is forced to do a chore.
+  reserve: Size = 2048,  // With this much free or less, each allocation is forced to do a chore.
+  margin: Size = 2048,  // This close to the reserve, a chore starts in any gap.
+  collect_after: Size = 4096,  // Further from it, a cycle is due after this many allocations.
   chore_units: Units = 64,  // The most work in one chore.
+  yield_units: Units = 8,  // An optional chore looks for an order after this many units.
+  window: Window = 128,  // How many gaps are remembered.
+  confidence: Percent = 90,  // How sure a chore has to be of fitting. With 0, any gap will do.
 } where reserve < layout.capacity(), "the reserve has to be smaller than the heap"
 
-pub type Reason = forced
+// Why a chore was started. All but a forced one are optional, and yield to an order.
+pub type Reason =
+  | predicted  // It was likely to fit in the gap.
+  | urgent     // No order was waiting, and free memory was within the margin of the reserve.
+  | forced     // An order allocated at or below the reserve.
 
 // A chore that's yet to be done. It may turn out to need fewer units.
 pub data Plan { work: Work, reason: Reason, units: Units }
@@ -48,4 +59,26 @@ pub fn forced_chore(settings: Settings, heap: Heap) -> Plan? {
   }
 
   none
+}
+
+// The next chore for a gap that has lasted `quiet` ticks, and how long the gap has to have lasted
+// before it starts. It's the chore that can start soonest.
+pub fn optional_chore(settings: Settings, heap: Heap, gaps: Gaps, quiet: Ticks) -> (Plan, Int)? {
+  is_urgent = heap.free <= settings.reserve + settings.margin
+  may_begin_cycle = is_urgent or heap.allocated_since_cycle_began() >= settings.collect_after
+
+  var soonest: (Plan, Int)? = none
+  for work in by_preference {
+    if work is :mark and heap.phase is :resting and not may_begin_cycle { continue }
+    units = heap.units_ready(work, settings.chore_units)
+    if units == 0 { continue }
+    if is_urgent { return (Plan { work, reason: :urgent, units }, quiet) }
+
+    wait = gaps.first_fit(quiet, units * settings.costs.of(work), settings.confidence)
+    if soonest is some((_, shortest)) and shortest <= wait { continue }
+    soonest = (Plan { work, reason: :predicted, units }, wait)
+    if wait == quiet { break }
+  }
+
+  soonest
 }

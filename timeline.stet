@@ -47,6 +47,12 @@ pub fn Timeline.check_arrival(self, arrival: Ticks) {
   }
 }
 
+pub fn Timeline.idle_until(edit self, time: Ticks) {
+  require @order is none, time >= @now
+
+  @now = time
+}
+
 // Moves the clock on for a chore. If an order is being served, it pays.
 pub fn Timeline.spend_on_chore(edit self, ticks: Ticks) {
   @now += ticks
