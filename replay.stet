@@ -1,0 +1,66 @@
+// Replays a stream of orders, and reports which of them waited for the collector.
+
+pub module
+
+import ./lull { Chore, Collector, Receipt, Settings, Ticks, TimeError, Work }
+
+// An order that the collector delayed, by its position in the stream.
+pub data Wait { order: Size, receipt: Receipt }
+
+// What the chores of one kind came to.
+pub data Tally {
+  chores: Size = 0,
+  dropped: Size = 0,
+  optional_ticks: Int = 0,
+  forced_ticks: Int = 0,
+}
+
+pub type Report {
+  pub readonly orders: Size = 0,
+  pub readonly waits: List<Wait> = [],  // In the stream's order.
+  tallies: [Tally; 3] = [Tally {}; 3],
+}
+
+// Serves each order on a new Collector. `serve` does the order's work on the heap, and returns how
+// many ticks that work takes. It mustn't call `begin` or `finish`. If it fails, so does the replay.
+pub fn run<Order, E>(
+  settings: Settings,
+  orders: [Order],
+  arrival_of: fn(Order) -> Ticks,
+  serve: fn(edit Collector, Order) -> Ticks fails E,
+) -> Report fails E | TimeError {
+  var collector = Collector.new(settings), report = Report.new()
+  for order in orders {
+    collector.begin(arrival_of(order))
+    service = serve(edit collector, order)
+    receipt = collector.finish(service)
+    report.add(receipt, collector.chores)
+  }
+
+  report
+}
+
+pub fn Report.new() -> Report { Report {} }
+
+// Counts the next order. Call this after each `finish` if you drive a Collector yourself.
+pub fn Report.add(edit self, receipt: Receipt, chores: [Chore]) {
+  if receipt.delay() > 0 { @waits.push(Wait { order: @orders, receipt }) }
+  @orders += 1
+
+  for chore in chores {
+    edit tally = @tallies[Int(chore.work)]
+    tally.chores += 1
+    if chore.was_dropped { tally.dropped += 1 }
+    match chore.reason {
+      :predicted | :urgent => tally.optional_ticks += chore.end - chore.start
+      :forced => tally.forced_ticks += chore.end - chore.start
+    }
+  }
+}
+
+pub fn Report.tally(self, work: Work) -> Tally { @tallies[Int(work)] }
+
+// One pause can be counted in many orders' delays, so their sum may not fit in an Int.
+pub fn Report.total_delay(self) -> i128 { @waits.sum(wait => i128(wait.receipt.delay())) }
+
+pub fn Report.longest_delay(self) -> Int { @waits.map(wait => wait.receipt.delay()).max() else 0 }
