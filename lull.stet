@@ -97,6 +97,21 @@ pub fn Collector.begin(edit self, arrival: Ticks) fails TimeError {
 pub fn Collector.finish(edit self, service: Ticks) -> Receipt fails TimeError {
   require @is_serving()
 
+  // The delay is exact: it's measured against an engine that got the same orders and never
+  // collects.
+  claim if succeeds {
+    @timeline.served == old @timeline.served + [timeline.Job { arrival: result.arrival, service }]
+      and old @timeline.last_arrival == result.arrival
+      and result.delay() == @now() - timeline.finish_with_no_collector(@timeline.served)
+  }
+
+  claim if succeeds {
+    result.finished() == @now() and @now() == old @now() + service
+  }
+
+  claim if succeeds { result.delay() >= 0 and result.queued >= 0 }
+  claim fails == (old @now() + service > ticks.last_tick)
+
   receipt = @timeline.finish(service)
   @heap.release()
   receipt

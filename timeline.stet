@@ -37,6 +37,26 @@ pub type Timeline {
   pub readonly last_finish: Ticks = 0,
   pub readonly undisturbed_finish: Ticks = 0,  // `last_finish`, if collecting took no time.
   pub readonly order: Receipt? = none,         // The one that's being served, as far as it has got.
+  pub readonly served: ProofOnly<List<Job>> = proof_only([]),
+}
+  claim @undisturbed_finish == finish_with_no_collector(@served)
+  claim @undisturbed_finish <= @last_finish <= @now
+  claim if @order is some(order) {
+    order.arrival + order.queued == max(order.arrival, @undisturbed_finish)
+      and order.arrival + order.queued + order.inherited + order.overrun + order.forced == @now
+      and order.inherited >= 0
+      and order.overrun >= 0
+      and order.forced >= 0
+      and @last_arrival == order.arrival
+  }
+
+// An order, with nothing that the collector could affect.
+pub data Job { arrival: Ticks, service: Ticks }
+
+// When an engine that never collects would finish the last of these orders.
+pub spec fn finish_with_no_collector(jobs: [Job]) -> Int {
+  job = jobs.last() else return 0
+  max(finish_with_no_collector(jobs[..jobs.size - 1]), job.arrival) + job.service
 }
 
 pub fn Timeline.new() -> Timeline { Timeline {} }
@@ -82,5 +102,6 @@ pub fn Timeline.finish(edit self, service: Ticks) -> Receipt {
   @last_finish = @now
   @undisturbed_finish = order.arrival + order.queued + service
   @order = none
+  @served = proof_only(@served + [Job { arrival: order.arrival, service }])
   Receipt { ..order, service }
 }
