@@ -167,6 +167,8 @@ pub fn Heap.units_ready(self, work: Work, limit: Size) -> Size {
 // Does `limit` units of work, or fewer if that kind runs out, and returns how many. Marking begins
 // a cycle if none is under way.
 pub fn Heap.work(edit self, work: Work, limit: Size) -> Size {
+  claim result <= limit
+
   if work is :mark and @phase is :resting and @may_have_garbage { @begin_cycle() }
 
   var done = 0

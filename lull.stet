@@ -57,6 +57,11 @@ pub type Collector {
   // The chores of the latest order: those in the gap before it, and then those that it forced.
   pub readonly chores: List<Chore> = [],
 }
+  // Only these two ever collect, so their claims cover all chores.
+  claim every pub method except [begin, allocate] { Heap.work never called }
+
+  // Only the collector's work, an arrival or an order's own work moves the clock.
+  claim every pub method except [begin, allocate, finish] { identical(@timeline, old @timeline) }
 
 pub fn Collector.new(settings: Settings = Settings {}) -> Collector {
   Collector {
@@ -79,6 +84,25 @@ pub fn Collector.is_serving(self) -> Bool { @timeline.order is not none }
 // in the gap. It fails, and changes nothing, if that's before the previous order's arrival.
 pub fn Collector.begin(edit self, arrival: Ticks) fails TimeError {
   require not @is_serving()
+
+  // No work starts once the order is waiting, and each piece is short enough to yield.
+  claim before Collector.work(collector, _, _) { collector.timeline.now < arrival }
+  claim before Heap.work(_, _, limit) { limit <= old @settings.yield_units }
+  claim Heap.work.calls.size == Collector.work.calls.size
+
+  // So the order gets the engine soon after it arrives, unless it's behind another order.
+  claim if succeeds {
+    @now() == old @now() or arrival <= @now() < arrival + longest_yield(@settings)
+  }
+
+  // This gap plays no part in its own predictions, apart from how long it has lasted so far.
+  claim before Gaps.first_fit(seen, quiet, _, _) {
+    identical(seen, old @gaps) and old @timeline.last_finish + quiet < arrival
+  }
+
+  claim if succeeds { @is_serving() and @timeline.last_arrival == arrival }
+  claim fails == (old @timeline.last_arrival is some(previous) and arrival < previous)
+  claim if fails { identical(self, old self) }
 
   @timeline.check_arrival(arrival)
   @chores.clear()
@@ -122,6 +146,11 @@ pub fn Collector.finish(edit self, service: Ticks) -> Receipt fails TimeError {
 // being served, and has to be finished.
 pub fn Collector.allocate(edit self) -> Ref fails OutOfMemory {
   require @is_serving()
+
+  // Above the reserve, the order never waits for a chore, and always gets its object.
+  claim before Heap.work(memory, _, _) { memory.free <= old @settings.reserve }
+  claim if old @free() > @settings.reserve { succeeds and @now() == old @now() }
+  claim if fails { @free() == 0 }
 
   while policy.forced_chore(@settings, @heap) is some(plan) {
     @force(plan)
@@ -195,4 +224,8 @@ fn Collector.work(edit self, work: Work, limit: Size) -> Size {
   units = @heap.work(work, limit)
   @timeline.spend_on_chore(units * @settings.costs.of(work))
   units
+}
+
+spec fn longest_yield(settings: Settings) -> Int {
+  settings.yield_units * max(settings.costs.mark, max(settings.costs.sweep, settings.costs.clear))
 }
