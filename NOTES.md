@@ -11,3 +11,16 @@
 4. Predictions use only gaps that have already ended. The collector never sees an order coming.
 5. The delay reported for my order is exact, to the tick.
 6. I'm told that memory has run out only when no object can be freed.
+
+## Other rules that a user would notice
+- One engine serves orders one at a time. Orders may share a tick, but one that's earlier than the order before it is refused, and changes nothing.
+- A gap runs from an order's finish to the next arrival. The wait for the first order isn't one, and an order that had to queue ends none.
+- An order is waiting from the tick that it arrives, so no optional chore starts on that tick.
+- A gap that has outlasted all the remembered ones is expected to go on for as long again as it has outlasted them.
+- Of the chores that are ready, the one that can start soonest is picked. A tie goes to clearing, then sweeping, then marking.
+- A dropped chore keeps the work that it did.
+- No cycle begins unless the heap has changed since the last one began, so a long silence costs nothing.
+- A dead object counts as free only once it has been cleared. Allocating and storing take no ticks of their own.
+- After `OutOfMemory` the order is still being served, with its earlier changes in place. In a replay, a failure that the handler doesn't catch ends the replay with no report.
+- Time ends at tick 2^62 - 1, and `finish` fails for an order that would go past it.
+- A Ref belongs to the collector that made it. Using it with another isn't always caught.
