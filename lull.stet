@@ -92,7 +92,11 @@ pub fn Collector.begin(edit self, arrival: Ticks) fails TimeError {
 
   // So the order gets the engine soon after it arrives, unless it's behind another order.
   claim if succeeds {
-    @now() == old @now() or arrival <= @now() < arrival + longest_yield(@settings)
+    if arrival > old @now() {
+      arrival <= @now() < arrival + longest_yield(@settings)
+    } else {
+      @now() == old @now()
+    }
   }
 
   // This gap plays no part in its own predictions, apart from how long it has lasted so far.
