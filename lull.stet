@@ -12,22 +12,23 @@ import ./policy { Plan }
 import ./ticks
 import ./timeline { Timeline }
 
-pub type PageCount = heap.PageCount
-
-pub type TicksPerUnit = policy.TicksPerUnit
-
-pub type Units = policy.Units
-
 pub type Ticks = ticks.Ticks
+
+// What a caller chooses.
 pub type Settings = policy.Settings
+pub type Layout = heap.Layout
+pub type PageCount = heap.PageCount
 pub type Costs = policy.Costs
+pub type TicksPerUnit = policy.TicksPerUnit
+pub type Units = policy.Units
 pub type Window = gaps.Window
 pub type Percent = gaps.Percent
-pub type Reason = policy.Reason
-pub type Layout = heap.Layout
+
+// What a caller gets back.
 pub type Ref = heap.Ref
-pub type Work = heap.Work
 pub type Receipt = timeline.Receipt
+pub type Work = heap.Work
+pub type Reason = policy.Reason
 pub type TimeError = timeline.TimeError
 
 // A chore that was done.
