@@ -1,6 +1,7 @@
 import random
 import sim
 import tasks
+import ./plain_graph { Graph }
 
 test "a new object is blank, and keeps what's stored in it" {
   var heap = Heap.new(Layout {})
@@ -95,46 +96,12 @@ test "what was made or unlinked since the last release outlives a whole cycle" {
   expect heap.is_live(unlinked) and heap.is_live(made)
 }
 
-// The plain version is a graph that never frees anything. An object is its position in `objects`.
-data Plain { objects: List<PlainObject> = [], roots: [Int?; 3] = [none; 3], held: List<Int> = [] }
-data PlainObject { ref: Ref, links: [Int?; 2] = [none; 2], word: Int }
-
-fn Plain.reachable(self) -> List<Int> {
-  var found = Set.of(@held), pending = found.keys()
-  for root in @roots {
-    if root is some(id) and found.add(id) { pending.push(id) }
-  }
-
-  while pending.pop() is some(id) {
-    for link in @objects[id].links {
-      if link is some(next) and found.add(next) { pending.push(next) }
-    }
-  }
-
-  found.keys()
-}
-
-fn Plain.ref(self, id: Int?) -> Ref? { @objects[try id].ref }
-
-fn Plain.hold(edit self, id: Int?) {
-  if id is some(held) { @held.push(held) }
-}
-
-fn expect_same(heap: Heap, plain: Plain, reachable: [Int]) {
-  for index, root in plain.roots { expect heap.root(index) == plain.ref(root) }
-  for id in reachable {
-    object = plain.objects[id]
-    expect heap.is_live(object.ref) and heap.word(object.ref, 0) == object.word
-    for index, link in object.links { expect heap.link(object.ref, index) == plain.ref(link) }
-  }
-}
-
-test "with work cut off anywhere, the heap agrees with a graph that frees nothing" (seed: u32) {
-  var rng = random.new(seed), plain = Plain {}
-  var heap = Heap.new(Layout { pages: 3, links: 2, words: 1, roots: 3 })
+// Takes random steps on a heap and on a graph that frees nothing, with work cut off anywhere.
+fn expect_to_agree_with_a_graph(layout: Layout, edit rng: random.Rng) {
+  var heap = Heap.new(layout), plain = Graph.new(layout)
   for _ in 0..500 {
     reachable = plain.reachable()
-    expect_same(heap, plain, reachable)
+    plain.expect_same(heap, reachable)
 
     // Now and then the target is garbage that hasn't been found yet, which brings it back.
     var target = if rng.chance(0.1) { none } else { rng.choice(reachable) }
@@ -145,21 +112,21 @@ test "with work cut off anywhere, the heap agrees with a graph that frees nothin
 
     match rng.below(10) {
       0 | 1 => for _ in 0..min(rng.between(1, 8), heap.free) {
-        ref = heap.allocate()
-        expect heap.word(ref, 0) == 0
-        heap.set_word(ref, 0, plain.objects.size + 1)
-        plain.hold(plain.objects.size)
-        plain.objects.push(PlainObject { ref, word: plain.objects.size + 1 })
+        id = plain.add(heap.allocate())
+        plain.expect_same(heap, [id])
+        for index, edit word in plain.objects[id].words { word = id * 10 + index + 1 }
+        object = plain.objects[id]
+        for index, word in object.words { heap.set_word(object.ref, index, word) }
       }
-      2 | 3 | 4 => if rng.choice(reachable) is some(id) {
-        index = rng.below(2)
+      2 | 3 | 4 => if layout.links > 0 and rng.choice(reachable) is some(id) {
+        index = rng.below(Int(layout.links))
         heap.set_link(plain.objects[id].ref, index, plain.ref(target))
-        plain.hold(replace(edit plain.objects[id].links[index], target))
+        plain.set_link(id, index, target)
       }
-      5 => {
-        index = rng.below(3)
+      5 => if layout.roots > 0 {
+        index = rng.below(Int(layout.roots))
         heap.set_root(index, plain.ref(target))
-        plain.hold(replace(edit plain.roots[index], target))
+        plain.set_root(index, target)
       }
       6 => {
         heap.release()
@@ -177,8 +144,37 @@ test "with work cut off anywhere, the heap agrees with a graph that frees nothin
   heap.release()
   plain.held.clear()
   heap.settle()
-  expect_same(heap, plain, plain.reachable())
-  expect heap.free == 3 * 64 - plain.reachable().size
+  plain.expect_same(heap, plain.reachable())
+  expect heap.free == layout.pages * 64 - plain.reachable().size
+}
+
+test "with work cut off anywhere, the heap agrees with a graph that frees nothing" (seed: u32) {
+  var rng = random.new(seed)
+  expect_to_agree_with_a_graph(Layout { pages: 3, links: 2, words: 1, roots: 3 }, edit rng)
+}
+
+test "so does a heap of any other shape" (seed: u32) {
+  var rng = random.new(seed)
+  layout = Layout {
+    pages: rng.between(1, 4),
+    links: u16(rng.below(7)),
+    words: u16(rng.below(4)),
+    roots: u32(rng.below(7)),
+  }
+
+  expect_to_agree_with_a_graph(layout, edit rng)
+}
+
+test "an object's last link keeps its target, and a word that looks like a link doesn't" {
+  links: u16 = each(1, 2, 3, 65, 65_535)
+  var heap = Heap.new(Layout { pages: 1, links, words: 1 })
+  (parent, child, garbage) = (heap.allocate(), heap.allocate(), heap.allocate())
+  heap.set_root(15, parent)
+  heap.set_link(parent, Int(links) - 1, child)
+  heap.set_word(parent, 0, Int(garbage.cell) + 1)
+  heap.release()
+  heap.settle()
+  expect heap.is_live(child) and not heap.is_live(garbage)
 }
 
 test "garbage that was marked by being stored in other garbage is found by the next cycle" {
