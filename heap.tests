@@ -187,3 +187,46 @@ test "garbage that was marked by being stored in other garbage is found by the n
   heap.settle()
   expect heap.free == 64
 }
+
+test "a cycle takes a unit for each root, object and page, in pieces of any size" (seed: u32) {
+  var rng = random.new(seed)
+  layout = Layout {
+    pages: rng.between(1, 5),
+    links: u16(rng.between(1, 5)),
+    roots: u32(rng.between(1, 5)),
+  }
+
+  var heap = Heap.new(layout), plain = Graph.new(layout)
+  made = rng.between(1, layout.pages * 64)
+  for _ in 0..made { _ = plain.add(heap.allocate()) }
+  for id in 0..made {
+    for index in 0..Int(layout.links) {
+      if rng.chance(0.5) { continue }
+      target = rng.below(made)
+      heap.set_link(plain.objects[id].ref, index, plain.ref(target))
+      plain.set_link(id, index, target)
+    }
+  }
+
+  heap.set_root(0, plain.ref(0))
+  plain.set_root(0, 0)
+  heap.release()
+  plain.held.clear()
+  reachable = plain.reachable().size
+
+  // Marking's extra unit is the one that finds nothing left.
+  for (work, units) in [
+    (Work.mark, Int(layout.roots) + reachable + 1),
+    (Work.sweep, layout.pages),
+    (Work.clear, made - reachable),
+  ] {
+    var left = units
+    while left > 0 {
+      limit = rng.between(1, 4)
+      expect heap.work(work, limit) == min(limit, left)
+      left -= min(limit, left)
+    }
+
+    expect heap.work(work, 1) == 0
+  }
+}
