@@ -243,10 +243,12 @@ fn Heap.note_store(edit self, old_link: Int, new_link: Int) {
   if old_link != no_link { @hold(u32(old_link - 1)) }
   if new_link != no_link and @phase is :marking {
     // Marking may have passed this slot already, and won't come back to it.
-    @mark(u32(new_link - 1))
+    cell = u32(new_link - 1)
+    @mark(cell)
 
-    // The slot may belong to garbage, and then it takes another cycle to undo that mark.
-    @hold(u32(new_link - 1))
+    // The slot may belong to garbage, and then it takes another cycle to undo that mark. For a held
+    // cell, that can wait for `release`.
+    if (@pages[page_of(cell)].held & bit_of(cell)) == 0 { @may_have_garbage = true }
   }
 }
 

@@ -62,6 +62,19 @@ test "memory runs out only when every object is in use, and comes back when they
   expect collector.litter(0, 64) succeeds
 }
 
+test "garbage that an order stores in other garbage doesn't make its memory run out" {
+  var collector = Collector.new(Settings { ..one_page(reserve: 0), yield_units: 1 })
+  collector.begin(0)
+  (a, b) = (collector.allocate(), collector.allocate())
+  _ = collector.finish(1)
+
+  // This order arrives while marking is under way.
+  collector.begin(2)
+  expect collector.heap.phase is :marking
+  collector.set_link(a, 0, b)
+  for _ in 0..64 { expect collector.allocate() succeeds }
+}
+
 test "an order that's out of order is refused, and the next one is served" {
   var collector = Collector.new()
   _ = collector.litter(50, 1)
