@@ -1,3 +1,4 @@
+import ./plain_schedule { is_likely_to_fit }
 import ./ticks { Ticks, last_tick }
 
 fn having_seen(lengths: [Ticks], window: Window = 100) -> Gaps {
@@ -27,14 +28,6 @@ test "old gaps are forgotten" {
 
 test "the longest times don't overflow" {
   expect having_seen([last_tick]).first_fit(last_tick, last_tick, 100) == 2 * last_tick
-}
-
-// The plain version of the rule, which is asked about one tick at a time.
-fn is_likely_to_fit(seen: [Int], quiet: Int, length: Int, confidence: Int) -> Bool {
-  if confidence == 0 { return true }
-  longer = seen.filter(gap => gap > quiet)
-  if longer.is_empty() { return quiet - (seen.max() else 0) >= length }
-  longer.count(gap => gap - quiet >= length) * 100 >= longer.size * confidence
 }
 
 type Short = Int where 1 <= it <= 40

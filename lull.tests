@@ -1,5 +1,6 @@
 import random
 import ./plain_graph { Graph }
+import ./plain_schedule { Schedule }
 
 fn one_page(reserve: Size) -> Settings {
   Settings { layout: Layout { pages: 1, roots: 1 }, reserve }
@@ -328,5 +329,31 @@ test "in any stream, an allocation fails exactly when every object is reachable"
 
     _ = collector.finish(rng.below(15))
     plain.held.clear()
+  }
+}
+
+test "any stream gets the chores that the plain schedule does" (seed: u32) {
+  var rng = random.new(seed)
+  settings = any_settings(edit rng)
+  var collector = Collector.new(settings), plain = Schedule.new(settings)
+  var arrival = any_gap(edit rng)
+  for _ in 0..150 {
+    collector.begin(arrival)
+    plain.begin(arrival)
+    expect collector.chores == plain.chores and collector.now() == plain.now
+
+    // Each new object replaces the one at some root.
+    for _ in 0..rng.below(13) {
+      root = rng.below(4)
+      collector.set_root(root, collector.allocate())
+      plain.heap.set_root(root, plain.allocate())
+    }
+
+    service = rng.below(15)
+    plain.finish(service)
+    expect collector.finish(service).finished() == plain.now and collector.chores == plain.chores
+
+    // Now and then an order arrives on the very tick that the last one finished.
+    arrival = if rng.chance(0.1) { plain.now } else { arrival + any_gap(edit rng) }
   }
 }
