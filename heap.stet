@@ -5,6 +5,8 @@
 // cleared, and only then is it free. All of that is done in work units, and the heap is usable
 // between any two of them, because while marking goes on, storing a reference marks its target.
 
+part heap_rules, proofs/heap
+
 // One u64 has a bit for each object of a page.
 pub const objects_per_page = 64
 
@@ -31,6 +33,7 @@ pub type Phase = resting | marking | sweeping
 
 // A cell that's neither used nor dirty is free, and holds only zeros.
 type Page { used: u64 = 0, dirty: u64 = 0, marked: u64 = 0, held: u64 = 0 }
+  claim (@used & @dirty) == 0 and (@marked & ~@used) == 0
 
 // A root or a link is stored as its target's cell plus one, so that a cleared cell links to
 // nothing.
@@ -60,6 +63,8 @@ pub type Heap {
   // If this is false, a new cycle would find nothing that the latest one doesn't.
   pub readonly may_have_garbage: Bool = false,
 }
+  claim @pages.size == @layout.pages and @roots.size == @layout.roots
+  claim @memory.size == @layout.pages * 64 * (1 + @layout.links + @layout.words)
 
 pub fn Layout.capacity(self) -> Size { @pages * objects_per_page }
 
@@ -76,12 +81,16 @@ fn first_cell(page: u32, cells: u64) -> u32 {
 fn Page.free_cells(self) -> u64 { ~(@used | @dirty) }
 
 pub fn Heap.new(layout: Layout) -> Heap {
+  claim result.is_sound()
+
+  open_pages = List.filled_by(layout.pages, i => u32(layout.pages - 1 - i))
+  proof counts_down(open_pages)
   Heap {
     layout,
     memory: List.filled(layout.capacity() * layout.cell_size(), 0),
     pages: List.filled(layout.pages, Page {}),
     roots: List.filled(Int(layout.roots), no_link),
-    open_pages: List.filled_by(layout.pages, i => u32(layout.pages - 1 - i)),
+    open_pages,
     free: layout.capacity(),
   }
 }
@@ -89,6 +98,8 @@ pub fn Heap.new(layout: Layout) -> Heap {
 // Returns an object whose links are none and whose words are 0.
 pub fn Heap.allocate(edit self) -> Ref {
   require @free > 0
+  proved require @is_sound()
+  claim @is_sound()
 
   index = @open_pages.last() else panic("a free cell is on an open page")
   is_unswept = @is_unswept(index)
@@ -97,16 +108,42 @@ pub fn Heap.allocate(edit self) -> Ref {
   page.used |= bit_of(cell)
   if is_unswept { page.marked |= bit_of(cell) }
   if page.free_cells() == 0 { @open_pages.pop() }
+  prove cell / 64 == index and (old self).is_free_cell(cell)
+  prove every other in 0..@cells() {
+    @bits(other)
+      == if other == cell {
+        Bits { ..(old self).bits(cell), is_used: true, is_marked: is_unswept }
+      } else {
+        (old self).bits(other)
+      }
+  } by {
+    unfold bits_at(@pages, other)
+    unfold bits_at(old @pages, other)
+  }
+
+  prove lists_pages(@pages, @open_pages, @dirty_pages)
   @hold(cell)
+  prove lists_pages(@pages, @open_pages, @dirty_pages)
   @free -= 1
   @allocated += 1
   @memory[@address(cell)] = @allocated
+  proof one_slot_changed(old @memory, @memory, @layout, cell, 0, @allocated)
+  prove every slot in 1..@slots() { @slot(cell, slot) == 0 }
+  prove every other in 0..@cells() {
+    @is_live_cell(other) == (other == cell or (old self).is_live_cell(other))
+  }
+
+  prove @has_clean_cells()
+  prove @has_no_dangling_link()
+  prove @marking_misses_nothing()
   Ref { cell, serial: @allocated }
 }
 
 // An object that marking didn't reach is dead from then on, even before its page is swept, since
 // what it links to may be gone already.
 pub fn Heap.is_live(self, object: Ref) -> Bool {
+  claim result == (@is_live_cell(object.cell) and @slot(object.cell, 0) == object.serial)
+
   index = page_of(object.cell)
   page = @pages.get(index) else return false
   live = if @is_unswept(index) { page.marked } else { page.used }
@@ -116,8 +153,14 @@ pub fn Heap.is_live(self, object: Ref) -> Bool {
 pub fn Heap.root(self, index: Int) -> Ref? { @decode(@roots[index]) }
 
 pub fn Heap.set_root(edit self, index: Int, target: Ref?) {
+  proved require @is_sound()
+  claim @is_sound()
+
   link = @encode(target)
   @note_store(replace(edit @roots[index], link), link)
+  prove every cell in 0..@cells() { @is_live_cell(cell) == (old self).is_live_cell(cell) }
+  prove @has_no_dangling_link()
+  prove @marking_misses_nothing()
 }
 
 pub fn Heap.link(self, object: Ref, index: Int) -> Ref? {
@@ -125,21 +168,65 @@ pub fn Heap.link(self, object: Ref, index: Int) -> Ref? {
 }
 
 pub fn Heap.set_link(edit self, object: Ref, index: Int, target: Ref?) {
+  proved require @is_sound()
+  claim @is_sound()
+
   link = @encode(target)
   address = @link_address(object, index)
+  prove @memory[address] == @slot(object.cell, 1 + index)
   @note_store(replace(edit @memory[address], link), link)
+  proof one_slot_changed(old @memory, @memory, @layout, object.cell, 1 + index, link)
+  prove every cell in 0..@cells() { @is_live_cell(cell) == (old self).is_live_cell(cell) }
+  prove @has_clean_cells()
+  prove @has_no_dangling_link()
+  prove @marking_misses_nothing()
 }
 
 pub fn Heap.word(self, object: Ref, index: Int) -> Int { @memory[@word_address(object, index)] }
 
 pub fn Heap.set_word(edit self, object: Ref, index: Int, value: Int) {
+  proved require @is_sound()
+  claim @is_sound()
+
   @memory[@word_address(object, index)] = value
+  proof one_slot_changed(
+    old @memory,
+    @memory,
+    @layout,
+    object.cell,
+    1 + @layout.links + index,
+    value,
+  )
 }
 
 // Says that the caller now needs only what the roots lead to.
 pub fn Heap.release(edit self) {
+  proved require @is_sound()
+  claim @is_sound()
+
   if not @held.is_empty() { @may_have_garbage = true }
-  for cell in @held { @pages[page_of(cell)].held = 0 }
+  for at, cell in @held {
+    invariant @pages.size == old @pages.size
+    invariant every index, page in @pages {
+      identical(page, Page { ..(old @pages)[index], held: page.held })
+    }
+
+    invariant every index, page in @pages {
+      page.held == 0 or page.held == (old @pages)[index].held
+    }
+
+    invariant every done in 0..at { @pages[@held[done] / 64].held == 0 }
+
+    @pages[page_of(cell)].held = 0
+  }
+
+  prove every cell in 0..@cells() {
+    @bits(cell) == Bits { ..(old self).bits(cell), is_held: false }
+  } by {
+    unfold bits_at(@pages, cell)
+    unfold bits_at(old @pages, cell)
+  }
+
   @held.clear()
   @next_held = 0
 }
@@ -167,6 +254,9 @@ pub fn Heap.units_ready(self, work: Work, limit: Size) -> Size {
 // Does `limit` units of work, or fewer if that kind runs out, and returns how many. Marking begins
 // a cycle if none is under way.
 pub fn Heap.work(edit self, work: Work, limit: Size) -> Size {
+  proved require @is_sound()
+  claim @is_sound()
+
   claim result <= limit
 
   if work is :mark and @phase is :resting and @may_have_garbage { @begin_cycle() }
@@ -174,14 +264,20 @@ pub fn Heap.work(edit self, work: Work, limit: Size) -> Size {
   var done = 0
   match work {
     :mark => while done < limit and @phase is :marking {
+      invariant @is_sound()
+
       @mark_one()
       done += 1
     }
     :sweep => while done < limit and @phase is :sweeping {
+      invariant @is_sound()
+
       @sweep_one()
       done += 1
     }
     :clear => while done < limit and @dirty_pages.last() is some(index) {
+      invariant @is_sound()
+
       @clear_one(index)
       done += 1
     }
@@ -192,6 +288,9 @@ pub fn Heap.work(edit self, work: Work, limit: Size) -> Size {
 
 // The last sweep left every mark off, so this takes no work.
 fn Heap.begin_cycle(edit self) {
+  proved require @is_sound() and @phase is :resting
+  claim @is_sound()
+
   @phase = :marking
   @next_root = 0
   @next_held = 0
@@ -201,9 +300,11 @@ fn Heap.begin_cycle(edit self) {
 
 // The last unit of a cycle's marking is the one that finds nothing left.
 fn Heap.mark_one(edit self) {
+  proved require @is_sound() and @phase is :marking
+  claim @is_sound()
+
   if @untraced.pop() is some(cell) {
-    first = @address(cell) + 1
-    for address in first..first + Int(@layout.links) { @mark_target(@memory[address]) }
+    @mark_links(cell)
   } else if @next_root < @roots.size {
     @mark_target(@roots[@next_root])
     @next_root += 1
@@ -216,21 +317,58 @@ fn Heap.mark_one(edit self) {
   }
 }
 
+fn Heap.mark_links(edit self, cell: u32) {
+  proved require cell < @cells()
+  proved require every slot in 1..1 + @layout.links { @is_live_link(@slot(cell, slot)) }
+  claim @only_marked_since(old self)
+  claim every slot in 1..1 + @layout.links { @is_marked_link(@slot(cell, slot)) }
+
+  start = @address(cell)
+  for slot in 1..1 + Int(@layout.links) {
+    invariant @only_marked_since(old self)
+    invariant every done in 1..slot { @is_marked_link(@slot(cell, done)) }
+
+    prove @memory[start + slot] == @slot(cell, slot)
+    @mark_target(@memory[start + slot])
+  }
+}
+
 fn Heap.sweep_one(edit self) {
+  proved require @is_sound() and @phase is :sweeping
+  claim @is_sound()
+
   edit page = @pages[@next_page]
   dead = page.used & ~page.marked
   if page.dirty == 0 and dead != 0 { @dirty_pages.push(u32(@next_page)) }
   page.dirty |= dead
   page.used = page.marked
   page.marked = 0
+  prove every cell in 0..@cells() {
+    @bits(cell)
+      == if cell / 64 == @next_page { (old self).bits(cell).swept() } else { (old self).bits(cell) }
+  } by {
+    unfold bits_at(@pages, cell)
+    unfold bits_at(old @pages, cell)
+  }
+
+  prove (@pages[@next_page].used | @pages[@next_page].dirty)
+    == ((old @pages)[@next_page].used | (old @pages)[@next_page].dirty)
+  prove lists_pages(@pages, @open_pages, @dirty_pages)
   @next_page += 1
   if @next_page == @pages.size { @phase = :resting }
+  prove every cell in 0..@cells() { @is_live_cell(cell) == (old self).is_live_cell(cell) }
+  prove @has_clean_cells()
+  prove @has_no_dangling_link()
 }
 
 fn Heap.clear_one(edit self, index: u32) {
+  proved require @is_sound() and @dirty_pages.last() == index
+  claim @is_sound()
+
   cell = first_cell(index, @pages[index].dirty)
   start = @address(cell)
   @memory[start..start + @layout.cell_size()].fill(0)
+  proof one_cell_changed(old @memory, @memory, @layout, cell)
 
   edit page = @pages[index]
   if page.free_cells() == 0 { @open_pages.push(index) }
@@ -240,6 +378,42 @@ fn Heap.clear_one(edit self, index: u32) {
 }
 
 fn Heap.note_store(edit self, old_link: Int, new_link: Int) {
+  proved require @is_live_link(old_link) and @is_live_link(new_link)
+  spec marks = new_link != 0 and old @phase is :marking
+  claim identical(self, Heap {
+    ..old self,
+    pages: @pages,
+    untraced: @untraced,
+    held: @held,
+    may_have_garbage: @may_have_garbage,
+  })
+
+  claim if lists_pages(old @pages, @open_pages, @dirty_pages) {
+    lists_pages(@pages, @open_pages, @dirty_pages)
+  }
+
+  claim every cell in 0..@cells() {
+    @bits(cell) == Bits {
+      ..(old self).bits(cell),
+      is_marked: (old self).bits(cell).is_marked or (marks and cell == new_link - 1),
+      is_held: (old self).bits(cell).is_held or cell == old_link - 1,
+    }
+  }
+
+  claim @held
+    == if old_link == 0 or (old self).bits(old_link - 1).is_held {
+      old @held
+    } else {
+      old @held + [u32(old_link - 1)]
+    }
+
+  claim @untraced
+    == if marks and not (old self).bits(new_link - 1).is_marked {
+      old @untraced + [u32(new_link - 1)]
+    } else {
+      old @untraced
+    }
+
   if old_link != no_link { @hold(u32(old_link - 1)) }
   if new_link != no_link and @phase is :marking {
     // Marking may have passed this slot already, and won't come back to it.
@@ -253,6 +427,14 @@ fn Heap.note_store(edit self, old_link: Int, new_link: Int) {
 }
 
 fn Heap.hold(edit self, cell: u32) {
+  claim identical(self, Heap { ..old self, pages: @pages, held: @held })
+  claim every other in 0..@cells() {
+    @bits(other)
+      == Bits { ..(old self).bits(other), is_held: other == cell or (old self).bits(other).is_held }
+  }
+
+  claim @held == if (old self).bits(cell).is_held { old @held } else { old @held + [cell] }
+
   edit page = @pages[page_of(cell)]
   if (page.held & bit_of(cell)) != 0 { return }
   page.held |= bit_of(cell)
@@ -260,10 +442,25 @@ fn Heap.hold(edit self, cell: u32) {
 }
 
 fn Heap.mark_target(edit self, link: Int) {
+  proved require @is_live_link(link)
+
   if link != no_link { @mark(u32(link - 1)) }
 }
 
 fn Heap.mark(edit self, cell: u32) {
+  proved require @bits(cell).is_used
+
+  claim identical(self, Heap { ..old self, pages: @pages, untraced: @untraced })
+  claim every other in 0..@cells() {
+    @bits(other) == Bits {
+      ..(old self).bits(other),
+      is_marked: other == cell or (old self).bits(other).is_marked,
+    }
+  }
+
+  claim @untraced
+    == if (old self).bits(cell).is_marked { old @untraced } else { old @untraced + [cell] }
+
   edit page = @pages[page_of(cell)]
   if (page.marked & bit_of(cell)) != 0 { return }
   page.marked |= bit_of(cell)
@@ -281,17 +478,22 @@ fn Heap.live_cell(self, object: Ref) -> u32 {
 
 fn Heap.link_address(self, object: Ref, index: Int) -> Int {
   require 0 <= index < @layout.links
+  claim @is_live_cell(object.cell) and result == object.cell * @slots() + 1 + index
 
   @address(@live_cell(object)) + 1 + index
 }
 
 fn Heap.word_address(self, object: Ref, index: Int) -> Int {
   require 0 <= index < @layout.words
+  claim @is_live_cell(object.cell) and result == object.cell * @slots() + 1 + @layout.links + index
 
   @address(@live_cell(object)) + 1 + Int(@layout.links) + index
 }
 
 fn Heap.encode(self, target: Ref?) -> Int {
+  claim @is_live_link(result)
+  claim result == if target is some(object) { object.cell + 1 } else { 0 }
+
   if target is some(object) { Int(@live_cell(object)) + 1 } else { no_link }
 }
 

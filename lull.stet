@@ -58,6 +58,9 @@ pub type Collector {
   // The chores of the latest order: those in the gap before it, and then those that it forced.
   pub readonly chores: List<Chore> = [],
 }
+  // Wherever a chore was dropped, no root or link leads to an object that has been collected.
+  claim @heap.is_sound()
+
   // Only these two ever collect, so their claims cover all chores.
   claim every pub method except [begin, allocate] { Heap.work never called }
 
