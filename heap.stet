@@ -100,6 +100,10 @@ pub fn Heap.allocate(edit self) -> Ref {
   require @free > 0
   proved require @is_sound()
   claim @is_sound()
+  claim @keeps_all_but(old self, :nowhere)
+  claim @can_reach(result) and not (old self).is_live(result)
+  claim every index in 0..@layout.links { @link(result, index) is none }
+  claim every index in 0..@layout.words { @word(result, index) == 0 }
 
   index = @open_pages.last() else panic("a free cell is on an open page")
   is_unswept = @is_unswept(index)
@@ -136,6 +140,9 @@ pub fn Heap.allocate(edit self) -> Ref {
   prove @has_clean_cells()
   prove @has_no_dangling_link()
   prove @marking_misses_nothing()
+  proof still_reachable(old self, self)
+  proof reachable_cells_are_live(old self)
+  proof starts_are_reached(@graph(), cell)
   Ref { cell, serial: @allocated }
 }
 
@@ -155,21 +162,26 @@ pub fn Heap.root(self, index: Int) -> Ref? { @decode(@roots[index]) }
 pub fn Heap.set_root(edit self, index: Int, target: Ref?) {
   proved require @is_sound()
   claim @is_sound()
+  claim @root(index) == target and @keeps_all_but(old self, :root(index))
 
   link = @encode(target)
   @note_store(replace(edit @roots[index], link), link)
   prove every cell in 0..@cells() { @is_live_cell(cell) == (old self).is_live_cell(cell) }
   prove @has_no_dangling_link()
   prove @marking_misses_nothing()
+  proof still_reachable(old self, self)
 }
 
 pub fn Heap.link(self, object: Ref, index: Int) -> Ref? {
+  claim @stands_for(@slot(object.cell, 1 + index), result)
+
   @decode(@memory[@link_address(object, index)])
 }
 
 pub fn Heap.set_link(edit self, object: Ref, index: Int, target: Ref?) {
   proved require @is_sound()
   claim @is_sound()
+  claim @link(object, index) == target and @keeps_all_but(old self, :link(object, index))
 
   link = @encode(target)
   address = @link_address(object, index)
@@ -180,13 +192,19 @@ pub fn Heap.set_link(edit self, object: Ref, index: Int, target: Ref?) {
   prove @has_clean_cells()
   prove @has_no_dangling_link()
   prove @marking_misses_nothing()
+  proof still_reachable(old self, self)
 }
 
-pub fn Heap.word(self, object: Ref, index: Int) -> Int { @memory[@word_address(object, index)] }
+pub fn Heap.word(self, object: Ref, index: Int) -> Int {
+  claim result == @slot(object.cell, 1 + @layout.links + index)
+
+  @memory[@word_address(object, index)]
+}
 
 pub fn Heap.set_word(edit self, object: Ref, index: Int, value: Int) {
   proved require @is_sound()
   claim @is_sound()
+  claim @word(object, index) == value and @keeps_all_but(old self, :word(object, index))
 
   @memory[@word_address(object, index)] = value
   proof one_slot_changed(
@@ -197,12 +215,14 @@ pub fn Heap.set_word(edit self, object: Ref, index: Int, value: Int) {
     1 + @layout.links + index,
     value,
   )
+  proof still_reachable(old self, self)
 }
 
 // Says that the caller now needs only what the roots lead to.
 pub fn Heap.release(edit self) {
   proved require @is_sound()
   claim @is_sound()
+  claim @only_released_since(old self)
 
   if not @held.is_empty() { @may_have_garbage = true }
   for at, cell in @held {
@@ -256,6 +276,7 @@ pub fn Heap.units_ready(self, work: Work, limit: Size) -> Size {
 pub fn Heap.work(edit self, work: Work, limit: Size) -> Size {
   proved require @is_sound()
   claim @is_sound()
+  claim @keeps_all_but(old self, :nowhere)
 
   claim result <= limit
 
@@ -264,25 +285,26 @@ pub fn Heap.work(edit self, work: Work, limit: Size) -> Size {
   var done = 0
   match work {
     :mark => while done < limit and @phase is :marking {
-      invariant @is_sound()
+      invariant @is_sound() and @only_collected_since(old self)
 
       @mark_one()
       done += 1
     }
     :sweep => while done < limit and @phase is :sweeping {
-      invariant @is_sound()
+      invariant @is_sound() and @only_collected_since(old self)
 
       @sweep_one()
       done += 1
     }
     :clear => while done < limit and @dirty_pages.last() is some(index) {
-      invariant @is_sound()
+      invariant @is_sound() and @only_collected_since(old self)
 
       @clear_one(index)
       done += 1
     }
   }
 
+  proof still_reachable(old self, self)
   done
 }
 
@@ -290,6 +312,7 @@ pub fn Heap.work(edit self, work: Work, limit: Size) -> Size {
 fn Heap.begin_cycle(edit self) {
   proved require @is_sound() and @phase is :resting
   claim @is_sound()
+  claim @only_collected_since(old self)
 
   @phase = :marking
   @next_root = 0
@@ -302,6 +325,7 @@ fn Heap.begin_cycle(edit self) {
 fn Heap.mark_one(edit self) {
   proved require @is_sound() and @phase is :marking
   claim @is_sound()
+  claim @only_collected_since(old self)
 
   if @untraced.pop() is some(cell) {
     @mark_links(cell)
@@ -336,6 +360,7 @@ fn Heap.mark_links(edit self, cell: u32) {
 fn Heap.sweep_one(edit self) {
   proved require @is_sound() and @phase is :sweeping
   claim @is_sound()
+  claim @only_collected_since(old self)
 
   edit page = @pages[@next_page]
   dead = page.used & ~page.marked
@@ -364,6 +389,7 @@ fn Heap.sweep_one(edit self) {
 fn Heap.clear_one(edit self, index: u32) {
   proved require @is_sound() and @dirty_pages.last() == index
   claim @is_sound()
+  claim @only_collected_since(old self)
 
   cell = first_cell(index, @pages[index].dirty)
   start = @address(cell)
@@ -492,12 +518,14 @@ fn Heap.word_address(self, object: Ref, index: Int) -> Int {
 
 fn Heap.encode(self, target: Ref?) -> Int {
   claim @is_live_link(result)
-  claim result == if target is some(object) { object.cell + 1 } else { 0 }
+  claim @stands_for(result, target)
 
   if target is some(object) { Int(@live_cell(object)) + 1 } else { no_link }
 }
 
 fn Heap.decode(self, link: Int) -> Ref? {
+  claim @stands_for(link, result)
+
   if link == no_link { return none }
   cell = u32(link - 1)
   Ref { cell, serial: @memory[@address(cell)] }

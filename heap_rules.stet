@@ -59,6 +59,11 @@ spec fn Heap.is_live_link(self, link: Int) -> Bool { link == 0 or @is_live_cell(
 
 spec fn Heap.is_marked_link(self, link: Int) -> Bool { link == 0 or @bits(link - 1).is_marked }
 
+spec fn Heap.stands_for(self, link: Int, target: Ref?) -> Bool {
+  object = target else return link == 0
+  link == object.cell + 1 and @slot(object.cell, 0) == object.serial
+}
+
 // This holds between any two work units, and any two calls.
 pub spec fn Heap.is_sound(self) -> Bool {
   @lists_its_pages()
@@ -149,4 +154,168 @@ spec fn Heap.only_marked_since(self, before: Heap) -> Bool {
         cell < @cells() and @bits(cell).is_marked
       }
     })
+}
+
+// Something that a caller can store to.
+pub spec type Place = nowhere | root(Int) | link(Ref, Int) | word(Ref, Int)
+
+// All that decides what's reachable.
+spec data Graph { layout: Layout, roots: [Int], held: [u32], memory: [Int] }
+
+// An `any` over an Int would stop at 64 bits.
+spec data Steps { count: Int }
+
+spec fn Heap.graph(self) -> Graph {
+  Graph { layout: @layout, roots: @roots, held: @held, memory: @memory }
+}
+
+spec fn Graph.starts_at(self, cell: Int) -> Bool {
+  (any link in @roots { link == cell + 1 }) or any each in @held { each == cell }
+}
+
+spec fn Graph.links(self, parent: Int, child: Int) -> Bool {
+  any slot in 1..1 + @layout.links { slot_at(@memory, @layout, parent, slot) == child + 1 }
+}
+
+spec fn Graph.reaches_within(self, cell: Int, steps: Int) -> Bool {
+  decreases steps
+
+  if cell < 0 { return false }
+  if @starts_at(cell) { return true }
+  steps > 0 and any parent in 0..@layout.pages * 64 {
+    @reaches_within(parent, steps - 1) and @links(parent, cell)
+  }
+}
+
+// Some chain of links leads to the cell, from a root or a held cell.
+spec fn Graph.reaches(self, cell: Int) -> Bool {
+  opaque
+
+  any steps: Steps { @reaches_within(cell, steps.count) }
+}
+
+pub spec fn Heap.can_reach(self, object: Ref) -> Bool {
+  object.cell < @cells()
+    and @graph().reaches(object.cell)
+    and @slot(object.cell, 0) == object.serial
+}
+
+spec fn Heap.is_slot(self, place: Place, cell: Int, slot: Int) -> Bool {
+  match place {
+    :nowhere | :root(_) => false
+    :link(object, index) =>
+      @stands_for(cell + 1, object) and slot == 1 + index and 0 <= index < @layout.links
+    :word(object, index) =>
+      @stands_for(cell + 1, object) and slot == 1 + @layout.links + index and index >= 0
+  }
+}
+
+// Whatever was reachable still is, and none of it has changed but this one place.
+pub spec fn Heap.keeps_all_but(self, before: Heap, changed: Place) -> Bool {
+  @layout == before.layout
+    and (every index in 0..@roots.size {
+      @roots[index] == before.roots[index] or (changed is :root(root) and root == index)
+    })
+    and every cell in 0..@cells() {
+      if before.graph().reaches(cell) {
+        @graph().reaches(cell) and every slot in 0..@slots() {
+          @slot(cell, slot) == before.slot(cell, slot) or @is_slot(changed, cell, slot)
+        }
+      }
+    }
+}
+
+// The roots and all the objects are as they were, but nothing is held.
+pub spec fn Heap.only_released_since(self, before: Heap) -> Bool {
+  @graph() == Graph { ..before.graph(), held: [] }
+}
+
+// Some objects may have died since `before`, and the others are as they were.
+spec fn Heap.only_collected_since(self, before: Heap) -> Bool {
+  @layout == before.layout
+    and @roots == before.roots
+    and @held == before.held
+    and every cell in 0..@cells() {
+      if @is_live_cell(cell) {
+        before.is_live_cell(cell)
+          and every slot in 0..@slots() { @slot(cell, slot) == before.slot(cell, slot) }
+      }
+    }
+}
+
+// Each root, held cell and link of a live object is still there, or else its target is now held.
+spec fn Heap.drops_no_target_of(self, before: Heap) -> Bool {
+  @layout == before.layout
+    and (every cell in before.held {
+      any each in @held { each == cell }
+    })
+    and (every index, link in before.roots {
+      link == 0 or @roots[index] == link or any each in @held { each == link - 1 }
+    })
+    and every cell in 0..@cells() {
+      if @is_live_cell(cell) {
+        every slot in 1..1 + @layout.links {
+          before.slot(cell, slot) == 0
+            or @slot(cell, slot) == before.slot(cell, slot)
+            or any each in @held { each == before.slot(cell, slot) - 1 }
+        }
+      }
+    }
+}
+
+// The laws below say what those words mean to a caller, by the methods that read the heap.
+
+// A root's target is reachable, and so is whatever a reachable object links to.
+pub proof fn roots_are_reachable(heap: Heap, index: Int) {
+  require heap.is_sound() and 0 <= index < heap.layout.roots
+  claim if heap.root(index) is some(target) { heap.can_reach(target) }
+
+  if heap.roots[index] != 0 { starts_are_reached(heap.graph(), heap.roots[index] - 1) }
+}
+
+pub proof fn links_are_reachable(heap: Heap, object: Ref, index: Int) {
+  require heap.is_sound() and heap.can_reach(object) and 0 <= index < heap.layout.links
+  claim if heap.link(object, index) is some(target) { heap.can_reach(target) }
+
+  reachable_cells_are_live(heap)
+  link = heap.slot(object.cell, 1 + index)
+  if link != 0 { links_are_followed(heap.graph(), object.cell, link - 1) }
+}
+
+// A reachable object hasn't been collected.
+pub proof fn reachable_objects_are_live(heap: Heap, object: Ref) {
+  require heap.is_sound() and heap.can_reach(object)
+  claim heap.is_live(object)
+
+  reachable_cells_are_live(heap)
+}
+
+// A kept object is still reachable by the same Ref, and has the same links and words.
+pub proof fn kept_objects_read_the_same(
+  before: Heap,
+  after: Heap,
+  changed: Place,
+  object: Ref,
+  index: Int,
+) {
+  require before.is_sound() and after.is_sound() and after.keeps_all_but(before, changed)
+  require before.can_reach(object)
+  claim after.can_reach(object)
+  claim if 0 <= index < before.layout.links and changed != :link(object, index) {
+    after.link(object, index) == before.link(object, index)
+  }
+
+  claim if 0 <= index < before.layout.words and changed != :word(object, index) {
+    after.word(object, index) == before.word(object, index)
+  }
+
+  if 0 <= index < before.layout.links { links_are_reachable(before, object, index) }
+}
+
+pub proof fn kept_roots_read_the_same(before: Heap, after: Heap, changed: Place, index: Int) {
+  require before.is_sound() and after.is_sound() and after.keeps_all_but(before, changed)
+  require 0 <= index < before.layout.roots and changed != :root(index)
+  claim after.root(index) == before.root(index)
+
+  roots_are_reachable(before, index)
 }

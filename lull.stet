@@ -108,6 +108,9 @@ pub fn Collector.begin(edit self, arrival: Ticks) fails TimeError {
     identical(seen, old @gaps) and old @timeline.last_finish + quiet < arrival
   }
 
+  // No reachable object is lost or changed.
+  claim @heap.keeps_all_but(old @heap, :nowhere)
+
   claim if succeeds { @is_serving() and @timeline.last_arrival == arrival }
   claim fails == (old @timeline.last_arrival is some(previous) and arrival < previous)
   claim if fails { identical(self, old self) }
@@ -143,6 +146,7 @@ pub fn Collector.finish(edit self, service: Ticks) -> Receipt fails TimeError {
 
   claim if succeeds { result.delay() >= 0 and result.queued >= 0 }
   claim fails == (old @now() + service > ticks.last_tick)
+  claim if succeeds { @heap.only_released_since(old @heap) } else { identical(self, old self) }
 
   receipt = @timeline.finish(service)
   @heap.release()
@@ -160,47 +164,86 @@ pub fn Collector.allocate(edit self) -> Ref fails OutOfMemory {
   claim if old @free() > @settings.reserve { succeeds and @now() == old @now() }
   claim if fails { @free() == 0 }
 
+  // No reachable object is lost or changed, and the new one is blank and is none of them.
+  claim @heap.keeps_all_but(old @heap, :nowhere)
+  claim if succeeds {
+    @heap.can_reach(result)
+      and not (old @heap).can_reach(result)
+      and (every index in 0..@heap.layout.links { @link(result, index) is none })
+      and every index in 0..@heap.layout.words { @word(result, index) == 0 }
+  }
+
   while policy.forced_chore(@settings, @heap) is some(plan) {
+    invariant @heap.keeps_all_but(old @heap, :nowhere)
+
     @force(plan)
     if @heap.free > 0 { break }
   }
 
   if @heap.free == 0 { fail OutOfMemory {} }
-  @heap.allocate()
+  spec collected = @heap
+  object = @heap.allocate()
+  proof if collected.can_reach(object) { heap.reachable_objects_are_live(collected, object) }
+  object
 }
 
 // Whether an object is yet to be collected. Any other use of one that has been is a panic, and so
 // is the index of a root, a link or a word that the Layout doesn't have.
-pub fn Collector.is_live(self, object: Ref) -> Bool { @heap.is_live(object) }
+//
+// The claims on these four carry the laws in heap_rules.stet over to a Collector.
+pub fn Collector.is_live(self, object: Ref) -> Bool {
+  claim result == @heap.is_live(object)
 
-pub fn Collector.root(self, index: Int) -> Ref? { @heap.root(index) }
+  @heap.is_live(object)
+}
 
-pub fn Collector.link(self, object: Ref, index: Int) -> Ref? { @heap.link(object, index) }
+pub fn Collector.root(self, index: Int) -> Ref? {
+  claim result == @heap.root(index)
 
-pub fn Collector.word(self, object: Ref, index: Int) -> Int { @heap.word(object, index) }
+  @heap.root(index)
+}
+
+pub fn Collector.link(self, object: Ref, index: Int) -> Ref? {
+  claim result == @heap.link(object, index)
+
+  @heap.link(object, index)
+}
+
+pub fn Collector.word(self, object: Ref, index: Int) -> Int {
+  claim result == @heap.word(object, index)
+
+  @heap.word(object, index)
+}
 
 pub fn Collector.set_root(edit self, index: Int, target: Ref?) {
   require @is_serving()
+  claim @root(index) == target and @heap.keeps_all_but(old @heap, :root(index))
 
   @heap.set_root(index, target)
 }
 
 pub fn Collector.set_link(edit self, object: Ref, index: Int, target: Ref?) {
   require @is_serving()
+  claim @link(object, index) == target and @heap.keeps_all_but(old @heap, :link(object, index))
 
   @heap.set_link(object, index, target)
 }
 
 pub fn Collector.set_word(edit self, object: Ref, index: Int, value: Int) {
   require @is_serving()
+  claim @word(object, index) == value and @heap.keeps_all_but(old @heap, :word(object, index))
 
   @heap.set_word(object, index, value)
 }
 
 // The simulation knows when the gap ends, but uses that only to say whether the order has come yet.
 fn Collector.use_gap(edit self, arrival: Ticks) {
+  claim @heap.keeps_all_but(old @heap, :nowhere)
+
   began = @timeline.last_finish
   while @timeline.now < arrival {
+    invariant @heap.keeps_all_but(old @heap, :nowhere)
+
     (plan, wait) = policy.optional_chore(@settings, @heap, @gaps, @timeline.now - began) else return
     if wait >= arrival - began { return }
     @timeline.idle_until(began + wait)
@@ -210,9 +253,13 @@ fn Collector.use_gap(edit self, arrival: Ticks) {
 
 // Does an optional chore, but drops it at the first look that finds an order waiting.
 fn Collector.try_chore(edit self, plan: Plan, arrival: Ticks) {
+  claim @heap.keeps_all_but(old @heap, :nowhere)
+
   (start, free) = (@timeline.now, @heap.free)
   var units = 0, has_more = true
   while has_more and @timeline.now < arrival {
+    invariant @heap.keeps_all_but(old @heap, :nowhere)
+
     units += @work(plan.work, min(@settings.yield_units, plan.units - units))
     has_more = units < plan.units and @heap.units_ready(plan.work, 1) > 0
   }
@@ -222,6 +269,8 @@ fn Collector.try_chore(edit self, plan: Plan, arrival: Ticks) {
 }
 
 fn Collector.force(edit self, plan: Plan) {
+  claim @heap.keeps_all_but(old @heap, :nowhere)
+
   (start, free) = (@timeline.now, @heap.free)
   units = @work(plan.work, plan.units)
   @chores.push(Chore { work: plan.work, reason: :forced, start, end: @timeline.now, units, free })
@@ -229,6 +278,8 @@ fn Collector.force(edit self, plan: Plan) {
 
 // All of the collector's work is done here, so none of it escapes the clock.
 fn Collector.work(edit self, work: Work, limit: Size) -> Size {
+  claim @heap.keeps_all_but(old @heap, :nowhere)
+
   units = @heap.work(work, limit)
   @timeline.spend_on_chore(units * @settings.costs.of(work))
   units
