@@ -84,11 +84,13 @@ pub fn Heap.new(layout: Layout) -> Heap {
   claim result.is_sound()
 
   open_pages = List.filled_by(layout.pages, i => u32(layout.pages - 1 - i))
+  pages = List.filled(layout.pages, Page {})
   proof counts_down(open_pages)
+  proof all_are_free(pages)
   Heap {
     layout,
     memory: List.filled(layout.capacity() * layout.cell_size(), 0),
-    pages: List.filled(layout.pages, Page {}),
+    pages,
     roots: List.filled(Int(layout.roots), no_link),
     open_pages,
     free: layout.capacity(),
@@ -100,6 +102,7 @@ pub fn Heap.allocate(edit self) -> Ref {
   require @free > 0
   proved require @is_sound()
   claim @is_sound()
+  claim @holds_no_more_than(old self, result)
   claim @keeps_all_but(old self, :nowhere)
   claim @can_reach(result) and not (old self).is_live(result)
   claim every index in 0..@layout.links { @link(result, index) is none }
@@ -112,37 +115,14 @@ pub fn Heap.allocate(edit self) -> Ref {
   page.used |= bit_of(cell)
   if is_unswept { page.marked |= bit_of(cell) }
   if page.free_cells() == 0 { @open_pages.pop() }
-  prove cell / 64 == index and (old self).is_free_cell(cell)
-  prove every other in 0..@cells() {
-    @bits(other)
-      == if other == cell {
-        Bits { ..(old self).bits(cell), is_used: true, is_marked: is_unswept }
-      } else {
-        (old self).bits(other)
-      }
-  } by {
-    unfold bits_at(@pages, other)
-    unfold bits_at(old @pages, other)
-  }
-
+  proof used_a_cell(old @pages, @pages, index, cell, is_unswept)
   prove lists_pages(@pages, @open_pages, @dirty_pages)
   @hold(cell)
-  prove lists_pages(@pages, @open_pages, @dirty_pages)
   @free -= 1
   @allocated += 1
   @memory[@address(cell)] = @allocated
   proof one_slot_changed(old @memory, @memory, @layout, cell, 0, @allocated)
-  prove every slot in 1..@slots() { @slot(cell, slot) == 0 }
-  prove every other in 0..@cells() {
-    @is_live_cell(other) == (other == cell or (old self).is_live_cell(other))
-  }
-
-  prove @has_clean_cells()
-  prove @has_no_dangling_link()
-  prove @marking_misses_nothing()
-  proof still_reachable(old self, self)
-  proof reachable_cells_are_live(old self)
-  proof starts_are_reached(@graph(), cell)
+  proof allocated_a_cell(old self, self, cell)
   Ref { cell, serial: @allocated }
 }
 
@@ -162,6 +142,7 @@ pub fn Heap.root(self, index: Int) -> Ref? { @decode(@roots[index]) }
 pub fn Heap.set_root(edit self, index: Int, target: Ref?) {
   proved require @is_sound()
   claim @is_sound()
+  claim @holds_no_more_than(old self, (old self).root(index))
   claim @root(index) == target and @keeps_all_but(old self, :root(index))
 
   link = @encode(target)
@@ -170,6 +151,8 @@ pub fn Heap.set_root(edit self, index: Int, target: Ref?) {
   prove @has_no_dangling_link()
   prove @marking_misses_nothing()
   proof still_reachable(old self, self)
+  proof recount(old @pages, @pages, 0)
+  proof if link != 0 and @graph().starts_at(link - 1) { starts_are_reached(@graph(), link - 1) }
 }
 
 pub fn Heap.link(self, object: Ref, index: Int) -> Ref? {
@@ -181,6 +164,7 @@ pub fn Heap.link(self, object: Ref, index: Int) -> Ref? {
 pub fn Heap.set_link(edit self, object: Ref, index: Int, target: Ref?) {
   proved require @is_sound()
   claim @is_sound()
+  claim @holds_no_more_than(old self, (old self).link(object, index))
   claim @link(object, index) == target and @keeps_all_but(old self, :link(object, index))
 
   link = @encode(target)
@@ -193,6 +177,8 @@ pub fn Heap.set_link(edit self, object: Ref, index: Int, target: Ref?) {
   prove @has_no_dangling_link()
   prove @marking_misses_nothing()
   proof still_reachable(old self, self)
+  proof recount(old @pages, @pages, 0)
+  proof if link != 0 and @graph().starts_at(link - 1) { starts_are_reached(@graph(), link - 1) }
 }
 
 pub fn Heap.word(self, object: Ref, index: Int) -> Int {
@@ -204,6 +190,7 @@ pub fn Heap.word(self, object: Ref, index: Int) -> Int {
 pub fn Heap.set_word(edit self, object: Ref, index: Int, value: Int) {
   proved require @is_sound()
   claim @is_sound()
+  claim @holds_no_more_than(old self, none)
   claim @word(object, index) == value and @keeps_all_but(old self, :word(object, index))
 
   @memory[@word_address(object, index)] = value
@@ -249,6 +236,7 @@ pub fn Heap.release(edit self) {
 
   @held.clear()
   @next_held = 0
+  proof recount(old @pages, @pages, 0)
 }
 
 pub fn Heap.allocated_since_cycle_began(self) -> Int { @allocated - @allocated_before_cycle }
@@ -256,6 +244,9 @@ pub fn Heap.allocated_since_cycle_began(self) -> Int { @allocated - @allocated_b
 // The most units that a piece of this work could take now: all the unswept pages, the dead objects
 // of one page, or for marking, whose size isn't known, `limit`. It's never more than `limit`.
 pub fn Heap.units_ready(self, work: Work, limit: Size) -> Size {
+  claim result <= limit
+  claim if @is_sound() and limit > 0 { (result > 0) == @has_work(work) }
+
   match work {
     :mark => if @phase is :marking or (@phase is :resting and @may_have_garbage) {
       limit
@@ -276,6 +267,7 @@ pub fn Heap.units_ready(self, work: Work, limit: Size) -> Size {
 pub fn Heap.work(edit self, work: Work, limit: Size) -> Size {
   proved require @is_sound()
   claim @is_sound()
+  claim @holds_no_more_than(old self, none)
   claim @keeps_all_but(old self, :nowhere)
 
   claim result <= limit
@@ -328,12 +320,16 @@ fn Heap.mark_one(edit self) {
   claim @only_collected_since(old self)
 
   if @untraced.pop() is some(cell) {
+    spec popped = self
     @mark_links(cell)
+    proof traced_a_cell(old self, popped, self, cell)
   } else if @next_root < @roots.size {
     @mark_target(@roots[@next_root])
+    proof marked_a_start(old self, self, @roots[@next_root])
     @next_root += 1
   } else if @next_held < @held.size {
     @mark(@held[@next_held])
+    proof marked_a_start(old self, self, @held[@next_held] + 1)
     @next_held += 1
   } else {
     @phase = :sweeping
@@ -342,6 +338,10 @@ fn Heap.mark_one(edit self) {
 }
 
 fn Heap.mark_links(edit self, cell: u32) {
+  claim every other in 0..@cells() {
+    @bits(other) == (old self).bits(other) or @graph().links(cell, other)
+  }
+
   proved require cell < @cells()
   proved require every slot in 1..1 + @layout.links { @is_live_link(@slot(cell, slot)) }
   claim @only_marked_since(old self)
@@ -350,6 +350,10 @@ fn Heap.mark_links(edit self, cell: u32) {
   start = @address(cell)
   for slot in 1..1 + Int(@layout.links) {
     invariant @only_marked_since(old self)
+    invariant every other in 0..@cells() {
+      @bits(other) == (old self).bits(other) or @graph().links(cell, other)
+    }
+
     invariant every done in 1..slot { @is_marked_link(@slot(cell, done)) }
 
     prove @memory[start + slot] == @slot(cell, slot)
@@ -384,6 +388,7 @@ fn Heap.sweep_one(edit self) {
   prove every cell in 0..@cells() { @is_live_cell(cell) == (old self).is_live_cell(cell) }
   prove @has_clean_cells()
   prove @has_no_dangling_link()
+  proof recount(old @pages, @pages, 0)
 }
 
 fn Heap.clear_one(edit self, index: u32) {
@@ -401,9 +406,35 @@ fn Heap.clear_one(edit self, index: u32) {
   page.dirty &= ~bit_of(cell)
   if page.dirty == 0 { @dirty_pages.pop() }
   @free += 1
+  prove cell / 64 == index and (old self).bits(cell).is_dirty
+  prove every other in 0..@cells() {
+    @bits(other)
+      == if other == cell {
+        Bits { ..(old self).bits(cell), is_dirty: false }
+      } else {
+        (old self).bits(other)
+      }
+  } by {
+    unfold bits_at(@pages, other)
+    unfold bits_at(old @pages, other)
+  }
+
+  prove not (old self).bits(cell).is_used and not (old self).bits(cell).is_marked
+  proof recount(old @pages, @pages, cell)
+  prove @lists_its_pages()
+  prove every slot in 0..@slots() { @slot(cell, slot) == 0 }
+  prove @has_clean_cells()
+  prove @only_collected_since(old self)
+  prove @has_no_dangling_link()
+  proof still_reachable(old self, self)
 }
 
 fn Heap.note_store(edit self, old_link: Int, new_link: Int) {
+  claim if not @may_have_garbage {
+    not old @may_have_garbage
+      and (new_link == 0 or @phase is not :marking or @bits(new_link - 1).is_held)
+  }
+
   proved require @is_live_link(old_link) and @is_live_link(new_link)
   spec marks = new_link != 0 and old @phase is :marking
   claim identical(self, Heap {
@@ -453,6 +484,10 @@ fn Heap.note_store(edit self, old_link: Int, new_link: Int) {
 }
 
 fn Heap.hold(edit self, cell: u32) {
+  claim if lists_pages(old @pages, @open_pages, @dirty_pages) {
+    lists_pages(@pages, @open_pages, @dirty_pages)
+  }
+
   claim identical(self, Heap { ..old self, pages: @pages, held: @held })
   claim every other in 0..@cells() {
     @bits(other)
@@ -469,14 +504,15 @@ fn Heap.hold(edit self, cell: u32) {
 
 fn Heap.mark_target(edit self, link: Int) {
   proved require @is_live_link(link)
+  claim @only_marked_since(old self) and @is_marked_link(link)
+  claim every cell in 0..@cells() { cell == link - 1 or @bits(cell) == (old self).bits(cell) }
 
   if link != no_link { @mark(u32(link - 1)) }
 }
 
 fn Heap.mark(edit self, cell: u32) {
   proved require @bits(cell).is_used
-
-  claim identical(self, Heap { ..old self, pages: @pages, untraced: @untraced })
+  claim @only_marked_since(old self)
   claim every other in 0..@cells() {
     @bits(other) == Bits {
       ..(old self).bits(other),

@@ -45,10 +45,6 @@ spec fn Heap.bits(self, cell: Int) -> Bits { bits_at(@pages, cell) }
 // Slot 0 of a cell is its serial, and its links come next.
 spec fn Heap.slot(self, cell: Int, slot: Int) -> Int { slot_at(@memory, @layout, cell, slot) }
 
-spec fn Heap.is_free_cell(self, cell: Int) -> Bool {
-  not @bits(cell).is_used and not @bits(cell).is_dirty
-}
-
 spec fn Heap.is_live_cell(self, cell: Int) -> Bool {
   0 <= cell < @cells()
     and @bits(cell).is_used
@@ -70,6 +66,8 @@ pub spec fn Heap.is_sound(self) -> Bool {
     and @has_clean_cells()
     and @has_no_dangling_link()
     and @marking_misses_nothing()
+    and @free == count_free(@pages)
+    and @knows_of_its_garbage()
 }
 
 // `open_pages` and `dirty_pages` list just the pages that they should, once each.
@@ -91,7 +89,7 @@ spec fn lists_pages(pages: [Page], open: [u32], dirty: [u32]) -> Bool {
 // in `held`.
 spec fn Heap.has_clean_cells(self) -> Bool {
   (every cell in 0..@cells() {
-    if @is_free_cell(cell) {
+    if is_free_at(@pages, cell) {
       every slot in 0..@slots() { @slot(cell, slot) == 0 }
     }
   })
@@ -132,6 +130,25 @@ spec fn Heap.marking_misses_nothing(self) -> Bool {
         every slot in 1..1 + @layout.links { @is_marked_link(@slot(cell, slot)) }
       }
     }
+}
+
+spec fn is_free_at(pages: [Page], cell: Int) -> Bool {
+  not bits_at(pages, cell).is_used and not bits_at(pages, cell).is_dirty
+}
+
+spec fn count_free(pages: [Page]) -> Int {
+  opaque
+
+  range_list(0, pages.size * 64).count(cell => is_free_at(pages, cell))
+}
+
+// Unless another cycle is called for, all that the latest one keeps is reachable.
+spec fn Heap.knows_of_its_garbage(self) -> Bool {
+  @may_have_garbage or every cell in 0..@cells() {
+    if @is_live_cell(cell) and (@bits(cell).is_marked or @phase is not :marking) {
+      @graph().reaches(cell)
+    }
+  }
 }
 
 // All that has happened since `before` is that some cells were marked, and are waiting to be
@@ -223,6 +240,28 @@ pub spec fn Heap.keeps_all_but(self, before: Heap, changed: Place) -> Bool {
         }
       }
     }
+}
+
+// Every cell has a reachable object.
+pub spec fn Heap.is_full(self) -> Bool {
+  every cell in 0..@cells() { @graph().reaches(cell) }
+}
+
+// Nothing has come to be held since `before`, except perhaps this object.
+pub spec fn Heap.holds_no_more_than(self, before: Heap, object: Ref?) -> Bool {
+  @held == before.held or (object is some(newest) and @held == before.held + [newest.cell])
+}
+
+pub spec fn Heap.has_work(self, work: Work) -> Bool {
+  match work {
+    :mark => @phase is :marking or (@phase is :resting and @may_have_garbage)
+    :sweep => @phase is :sweeping
+    :clear => not @dirty_pages.is_empty()
+  }
+}
+
+pub spec fn Heap.is_settled(self) -> Bool {
+  not @has_work(:mark) and not @has_work(:sweep) and not @has_work(:clear)
 }
 
 // The roots and all the objects are as they were, but nothing is held.
@@ -318,4 +357,17 @@ pub proof fn kept_roots_read_the_same(before: Heap, after: Heap, changed: Place,
   claim after.root(index) == before.root(index)
 
   roots_are_reachable(before, index)
+}
+
+// With no work ready and nothing free, every object is reachable.
+pub proof fn settled_and_out_of_room(heap: Heap) {
+  require heap.is_sound() and heap.is_settled() and heap.free == 0
+  claim heap.is_full()
+
+  unfold count_free(heap.pages)
+  prove every cell in 0..heap.cells() { not is_free_at(heap.pages, cell) }
+  prove every page in heap.pages { page.dirty == 0 }
+  prove every cell in 0..heap.cells() { not heap.bits(cell).is_dirty } by {
+    unfold bits_at(heap.pages, cell)
+  }
 }

@@ -110,6 +110,7 @@ pub fn Collector.begin(edit self, arrival: Ticks) fails TimeError {
 
   // No reachable object is lost or changed.
   claim @heap.keeps_all_but(old @heap, :nowhere)
+  claim @heap.holds_no_more_than(old @heap, none)
 
   claim if succeeds { @is_serving() and @timeline.last_arrival == arrival }
   claim fails == (old @timeline.last_arrival is some(previous) and arrival < previous)
@@ -162,7 +163,10 @@ pub fn Collector.allocate(edit self) -> Ref fails OutOfMemory {
   // Above the reserve, the order never waits for a chore, and always gets its object.
   claim before Heap.work(memory, _, _) { memory.free <= old @settings.reserve }
   claim if old @free() > @settings.reserve { succeeds and @now() == old @now() }
-  claim if fails { @free() == 0 }
+
+  // Memory runs out only when no object could be freed.
+  claim if fails { @free() == 0 and @heap.is_full() }
+  claim @heap.holds_no_more_than(old @heap, if succeeds { result } else { none })
 
   // No reachable object is lost or changed, and the new one is blank and is none of them.
   claim @heap.keeps_all_but(old @heap, :nowhere)
@@ -174,12 +178,13 @@ pub fn Collector.allocate(edit self) -> Ref fails OutOfMemory {
   }
 
   while policy.forced_chore(@settings, @heap) is some(plan) {
-    invariant @heap.keeps_all_but(old @heap, :nowhere)
+    invariant @heap.keeps_all_but(old @heap, :nowhere) and @heap.holds_no_more_than(old @heap, none)
 
     @force(plan)
     if @heap.free > 0 { break }
   }
 
+  proof if @heap.free == 0 { heap.settled_and_out_of_room(@heap) }
   if @heap.free == 0 { fail OutOfMemory {} }
   spec collected = @heap
   object = @heap.allocate()
@@ -218,6 +223,7 @@ pub fn Collector.word(self, object: Ref, index: Int) -> Int {
 pub fn Collector.set_root(edit self, index: Int, target: Ref?) {
   require @is_serving()
   claim @root(index) == target and @heap.keeps_all_but(old @heap, :root(index))
+  claim @heap.holds_no_more_than(old @heap, (old self).root(index))
 
   @heap.set_root(index, target)
 }
@@ -225,6 +231,7 @@ pub fn Collector.set_root(edit self, index: Int, target: Ref?) {
 pub fn Collector.set_link(edit self, object: Ref, index: Int, target: Ref?) {
   require @is_serving()
   claim @link(object, index) == target and @heap.keeps_all_but(old @heap, :link(object, index))
+  claim @heap.holds_no_more_than(old @heap, (old self).link(object, index))
 
   @heap.set_link(object, index, target)
 }
@@ -232,17 +239,18 @@ pub fn Collector.set_link(edit self, object: Ref, index: Int, target: Ref?) {
 pub fn Collector.set_word(edit self, object: Ref, index: Int, value: Int) {
   require @is_serving()
   claim @word(object, index) == value and @heap.keeps_all_but(old @heap, :word(object, index))
+  claim @heap.holds_no_more_than(old @heap, none)
 
   @heap.set_word(object, index, value)
 }
 
 // The simulation knows when the gap ends, but uses that only to say whether the order has come yet.
 fn Collector.use_gap(edit self, arrival: Ticks) {
-  claim @heap.keeps_all_but(old @heap, :nowhere)
+  claim @heap.keeps_all_but(old @heap, :nowhere) and @heap.holds_no_more_than(old @heap, none)
 
   began = @timeline.last_finish
   while @timeline.now < arrival {
-    invariant @heap.keeps_all_but(old @heap, :nowhere)
+    invariant @heap.keeps_all_but(old @heap, :nowhere) and @heap.holds_no_more_than(old @heap, none)
 
     (plan, wait) = policy.optional_chore(@settings, @heap, @gaps, @timeline.now - began) else return
     if wait >= arrival - began { return }
@@ -253,12 +261,12 @@ fn Collector.use_gap(edit self, arrival: Ticks) {
 
 // Does an optional chore, but drops it at the first look that finds an order waiting.
 fn Collector.try_chore(edit self, plan: Plan, arrival: Ticks) {
-  claim @heap.keeps_all_but(old @heap, :nowhere)
+  claim @heap.keeps_all_but(old @heap, :nowhere) and @heap.holds_no_more_than(old @heap, none)
 
   (start, free) = (@timeline.now, @heap.free)
   var units = 0, has_more = true
   while has_more and @timeline.now < arrival {
-    invariant @heap.keeps_all_but(old @heap, :nowhere)
+    invariant @heap.keeps_all_but(old @heap, :nowhere) and @heap.holds_no_more_than(old @heap, none)
 
     units += @work(plan.work, min(@settings.yield_units, plan.units - units))
     has_more = units < plan.units and @heap.units_ready(plan.work, 1) > 0
@@ -269,7 +277,7 @@ fn Collector.try_chore(edit self, plan: Plan, arrival: Ticks) {
 }
 
 fn Collector.force(edit self, plan: Plan) {
-  claim @heap.keeps_all_but(old @heap, :nowhere)
+  claim @heap.keeps_all_but(old @heap, :nowhere) and @heap.holds_no_more_than(old @heap, none)
 
   (start, free) = (@timeline.now, @heap.free)
   units = @work(plan.work, plan.units)
@@ -278,7 +286,7 @@ fn Collector.force(edit self, plan: Plan) {
 
 // All of the collector's work is done here, so none of it escapes the clock.
 fn Collector.work(edit self, work: Work, limit: Size) -> Size {
-  claim @heap.keeps_all_but(old @heap, :nowhere)
+  claim @heap.keeps_all_but(old @heap, :nowhere) and @heap.holds_no_more_than(old @heap, none)
 
   units = @heap.work(work, limit)
   @timeline.spend_on_chore(units * @settings.costs.of(work))

@@ -51,6 +51,10 @@ pub fn Costs.of(self, work: Work) -> TicksPerUnit {
 // The chore that an allocation has to wait for. There's none above the reserve, or if no work could
 // free anything.
 pub fn forced_chore(settings: Settings, heap: Heap) -> Plan? {
+  claim if heap.is_sound() {
+    (result is none) == (heap.free > settings.reserve or heap.is_settled())
+  }
+
   if heap.free > settings.reserve { return none }
 
   for work in by_preference {

@@ -145,3 +145,183 @@ proof fn links_are_followed(graph: Graph, parent: Int, child: Int) {
     reached_in(graph, child, Steps { count: max(steps.count, 0) + 1 })
   }
 }
+
+// If at most this one cell became free or stopped being free, the count follows it.
+proof fn recount(before: [Page], after: [Page], cell: Int) {
+  require before.size == after.size and 0 <= cell < before.size * 64
+  require every other in 0..before.size * 64 {
+    other == cell or is_free_at(after, other) == is_free_at(before, other)
+  }
+
+  claim count_free(after) - Int(is_free_at(after, cell))
+    == count_free(before) - Int(is_free_at(before, cell))
+
+  unfold count_free(before)
+  unfold count_free(after)
+  count_differs_at(
+    range_list(0, before.size * 64),
+    cell,
+    each => is_free_at(after, each),
+    each => is_free_at(before, each),
+  )
+}
+
+proof fn all_are_free(pages: [Page]) {
+  require every page in pages { page.used == 0 and page.dirty == 0 }
+  claim count_free(pages) == pages.size * 64
+
+  unfold count_free(pages)
+  prove every cell in 0..pages.size * 64 { is_free_at(pages, cell) } by {
+    unfold bits_at(pages, cell)
+  }
+}
+
+// Marking keeps the heap sound if it misses nothing, and marks only what's reachable.
+proof fn marked_well(before: Heap, after: Heap) {
+  require before.is_sound() and before.phase is :marking
+  require identical(after, Heap { ..before, pages: after.pages, untraced: after.untraced })
+  require after.lists_its_pages() and after.marking_misses_nothing()
+  require every cell in 0..before.cells() {
+    after.bits(cell) == before.bits(cell)
+      or (after.bits(cell) == Bits { ..before.bits(cell), is_marked: true }
+        and (before.may_have_garbage or before.graph().reaches(cell)))
+  }
+
+  claim after.is_sound() and after.only_collected_since(before)
+
+  recount(before.pages, after.pages, 0)
+  prove every cell in 0..before.cells() { after.is_live_cell(cell) == before.is_live_cell(cell) }
+  prove after.graph() == before.graph()
+  prove after.has_clean_cells()
+  prove after.has_no_dangling_link()
+  prove after.knows_of_its_garbage()
+}
+
+proof fn marked_a_start(before: Heap, after: Heap, link: Int) {
+  require before.is_sound() and before.phase is :marking and after.only_marked_since(before)
+  require link == 0 or (link > 0 and before.graph().starts_at(link - 1))
+  require every cell in 0..before.cells() {
+    cell == link - 1 or after.bits(cell) == before.bits(cell)
+  }
+
+  claim after.is_sound() and after.only_collected_since(before)
+
+  if link != 0 { starts_are_reached(before.graph(), link - 1) }
+  prove every at, cell in before.untraced { after.untraced[at] == cell }
+  prove after.marking_misses_nothing()
+  marked_well(before, after)
+}
+
+proof fn traced_a_cell(before: Heap, popped: Heap, after: Heap, cell: u32) {
+  require before.is_sound() and before.phase is :marking and before.untraced.last() == cell
+  require identical(popped, Heap {
+    ..before,
+    untraced: before.untraced[..before.untraced.size - 1],
+  })
+
+  require after.only_marked_since(popped)
+  require every slot in 1..1 + before.layout.links { after.is_marked_link(after.slot(cell, slot)) }
+  require every other in 0..before.cells() {
+    after.bits(other) == before.bits(other) or before.graph().links(cell, other)
+  }
+
+  claim after.is_sound() and after.only_collected_since(before)
+
+  prove before.is_live_cell(cell) and before.bits(cell).is_marked
+  prove every child in 0..before.cells() {
+    if not before.may_have_garbage and before.graph().links(cell, child) {
+      before.graph().reaches(child)
+    }
+  } by {
+    links_are_followed(before.graph(), cell, child)
+  }
+
+  prove every at, other in before.untraced { other == cell or after.untraced[at] == other }
+  prove after.marking_misses_nothing()
+
+  marked_well(before, after)
+}
+
+proof fn used_a_cell(before: [Page], after: [Page], index: Int, cell: u32, is_marked: Bool) {
+  require 0 <= index < before.size and after.size == before.size and before[index].free_cells() != 0
+
+  spec page = before[index]
+
+  require cell == index * 64 + page.free_cells().trailing_zeros()
+  require every other in 0..before.size { other == index or after[other] == before[other] }
+  require after[index].used == (page.used | bit_of(cell))
+  require after[index].marked == if is_marked { page.marked | bit_of(cell) } else { page.marked }
+  require after[index].dirty == page.dirty and after[index].held == page.held
+
+  claim cell / 64 == index and is_free_at(before, cell)
+  claim every other in 0..before.size * 64 {
+    bits_at(after, other)
+      == if other == cell {
+        Bits { ..bits_at(before, cell), is_used: true, is_marked }
+      } else {
+        bits_at(before, other)
+      }
+  } by {
+    unfold bits_at(before, other)
+    unfold bits_at(after, other)
+  }
+}
+
+proof fn allocated_a_cell(before: Heap, after: Heap, cell: u32) {
+  require before.is_sound() and cell < before.cells() and is_free_at(before.pages, cell)
+  require identical(after, Heap {
+    ..before,
+    memory: after.memory,
+    pages: after.pages,
+    open_pages: after.open_pages,
+    held: after.held,
+    free: after.free,
+    allocated: after.allocated,
+  })
+
+  require after.lists_its_pages() and after.free == before.free - 1
+  require after.held == if before.bits(cell).is_held { before.held } else { before.held + [cell] }
+  require every other in 0..before.cells() {
+    after.bits(other)
+      == if other == cell {
+        Bits {
+          is_used: true,
+          is_dirty: false,
+          is_marked: before.phase is :sweeping and cell >= before.next_page * 64,
+          is_held: true,
+        }
+      } else {
+        before.bits(other)
+      }
+  }
+
+  require every other in 0..before.cells() {
+    every slot in 0..before.slots() {
+      after.slot(other, slot) == before.slot(other, slot) or (other == cell and slot == 0)
+    }
+  }
+
+  claim after.is_sound() and after.keeps_all_but(before, :nowhere)
+  claim after.graph().reaches(cell) and after.is_live_cell(cell)
+  claim every slot in 1..after.slots() { after.slot(cell, slot) == 0 }
+
+  prove after.held == before.held + [cell] and after.held[before.held.size] == cell
+  prove every at, each in before.held { after.held[at] == each }
+  prove every other in 0..before.cells() {
+    after.is_live_cell(other) == (other == cell or before.is_live_cell(other))
+  }
+
+  prove after.has_clean_cells()
+  prove after.has_no_dangling_link()
+  prove every other in 0..before.cells() {
+    after.bits(other).is_marked == before.bits(other).is_marked or before.phase is not :marking
+  }
+
+  prove after.marking_misses_nothing()
+
+  recount(before.pages, after.pages, cell)
+  still_reachable(before, after)
+  reachable_cells_are_live(before)
+  starts_are_reached(after.graph(), cell)
+  prove after.knows_of_its_garbage()
+}
