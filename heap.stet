@@ -7,6 +7,8 @@
 
 part heap_rules, proofs/heap
 
+import cost
+
 // One u64 has a bit for each object of a page.
 pub const objects_per_page = 64
 
@@ -270,7 +272,12 @@ pub fn Heap.work(edit self, work: Work, limit: Size) -> Size {
   claim @holds_no_more_than(old self, none)
   claim @keeps_all_but(old self, :nowhere)
 
-  claim result <= limit
+  // The count of units is true, and a unit's real work doesn't grow with the size of the heap.
+  claim result <= limit and @has_worked(old self, work, result)
+  claim cost.steps() <= result * @steps_per_unit()
+
+  // It stops short only if that kind of work has run out.
+  claim result == limit or not @has_work(work)
 
   if work is :mark and @phase is :resting and @may_have_garbage { @begin_cycle() }
 
@@ -278,18 +285,25 @@ pub fn Heap.work(edit self, work: Work, limit: Size) -> Size {
   match work {
     :mark => while done < limit and @phase is :marking {
       invariant @is_sound() and @only_collected_since(old self)
+      invariant @has_worked(old self, :mark, done)
+      invariant @phase is not :resting or not @may_have_garbage
+      invariant cost.steps() <= done * @steps_per_unit()
 
       @mark_one()
       done += 1
     }
     :sweep => while done < limit and @phase is :sweeping {
       invariant @is_sound() and @only_collected_since(old self)
+      invariant @has_worked(old self, :sweep, done)
+      invariant cost.steps() <= done * @steps_per_unit()
 
       @sweep_one()
       done += 1
     }
     :clear => while done < limit and @dirty_pages.last() is some(index) {
       invariant @is_sound() and @only_collected_since(old self)
+      invariant @has_worked(old self, :clear, done)
+      invariant cost.steps() <= done * @steps_per_unit()
 
       @clear_one(index)
       done += 1
@@ -304,6 +318,7 @@ pub fn Heap.work(edit self, work: Work, limit: Size) -> Size {
 fn Heap.begin_cycle(edit self) {
   proved require @is_sound() and @phase is :resting
   claim @is_sound()
+  claim @has_worked(old self, :mark, 0)
   claim @only_collected_since(old self)
 
   @phase = :marking
@@ -317,6 +332,8 @@ fn Heap.begin_cycle(edit self) {
 fn Heap.mark_one(edit self) {
   proved require @is_sound() and @phase is :marking
   claim @is_sound()
+  claim @has_worked(old self, :mark, 1) and @phase is not :resting
+  claim cost.steps() < @steps_per_unit()
   claim @only_collected_since(old self)
 
   if @untraced.pop() is some(cell) {
@@ -364,6 +381,8 @@ fn Heap.mark_links(edit self, cell: u32) {
 fn Heap.sweep_one(edit self) {
   proved require @is_sound() and @phase is :sweeping
   claim @is_sound()
+  claim @has_worked(old self, :sweep, 1)
+  claim cost.steps() < @steps_per_unit()
   claim @only_collected_since(old self)
 
   edit page = @pages[@next_page]
@@ -394,6 +413,8 @@ fn Heap.sweep_one(edit self) {
 fn Heap.clear_one(edit self, index: u32) {
   proved require @is_sound() and @dirty_pages.last() == index
   claim @is_sound()
+  claim @has_worked(old self, :clear, 1)
+  claim cost.steps() < @steps_per_unit()
   claim @only_collected_since(old self)
 
   cell = first_cell(index, @pages[index].dirty)
@@ -527,6 +548,7 @@ fn Heap.mark(edit self, cell: u32) {
   if (page.marked & bit_of(cell)) != 0 { return }
   page.marked |= bit_of(cell)
   @untraced.push(cell)
+  proof marked_a_cell(old @pages, @pages, cell)
 }
 
 fn Heap.is_unswept(self, page: u32) -> Bool { @phase is :sweeping and page >= @next_page }

@@ -142,6 +142,41 @@ spec fn count_free(pages: [Page]) -> Int {
   range_list(0, pages.size * 64).count(cell => is_free_at(pages, cell))
 }
 
+spec fn count_marked(pages: [Page]) -> Int {
+  opaque
+
+  range_list(0, pages.size * 64).count(cell => bits_at(pages, cell).is_marked)
+}
+
+// How many objects have had their links followed.
+spec fn Heap.traced(self) -> Int { count_marked(@pages) - @untraced.size }
+
+// One for each object, root and held cell that marking has followed, and one for finishing.
+spec fn Heap.marking_progress(self) -> Int {
+  match @phase {
+    :resting => @traced()
+    :marking => @traced() + @next_root + @next_held
+    :sweeping => @traced() + @next_root + @next_held + 1
+  }
+}
+
+// A step is about one pass of a loop, so this is enough to visit each slot of one object.
+spec fn Heap.steps_per_unit(self) -> Int { @slots() + 1 }
+
+// Since `before`, the heap has moved on by exactly this many units, going by its state alone.
+pub spec fn Heap.has_worked(self, before: Heap, work: Work, units: Int) -> Bool {
+  match work {
+    :mark => @marking_progress() == before.marking_progress() + units and @free == before.free
+    :sweep => @next_page == before.next_page + units
+      and @free == before.free
+      and every index, page in @pages {
+        before.next_page <= index < @next_page or before.pages.get(index) == page
+      }
+    :clear =>
+      @free == before.free + units and @phase == before.phase and @next_page == before.next_page
+  }
+}
+
 // Unless another cycle is called for, all that the latest one keeps is reachable.
 spec fn Heap.knows_of_its_garbage(self) -> Bool {
   @may_have_garbage or every cell in 0..@cells() {
@@ -163,6 +198,7 @@ spec fn Heap.only_marked_since(self, before: Heap) -> Bool {
           and @bits(cell).is_used
           and any each in @untraced { each == cell })
     })
+    and @traced() == before.traced()
     and @untraced.size >= before.untraced.size
     and (every at, cell in @untraced {
       if at < before.untraced.size {

@@ -164,6 +164,9 @@ pub fn Collector.allocate(edit self) -> Ref fails OutOfMemory {
   claim before Heap.work(memory, _, _) { memory.free <= old @settings.reserve }
   claim if old @free() > @settings.reserve { succeeds and @now() == old @now() }
 
+  // Whatever work it forces is on the clock.
+  claim Heap.work.calls.size == Collector.work.calls.size
+
   // Memory runs out only when no object could be freed.
   claim if fails { @free() == 0 and @heap.is_full() }
   claim @heap.holds_no_more_than(old @heap, if succeeds { result } else { none })
@@ -288,9 +291,20 @@ fn Collector.force(edit self, plan: Plan) {
 fn Collector.work(edit self, work: Work, limit: Size) -> Size {
   claim @heap.keeps_all_but(old @heap, :nowhere) and @heap.holds_no_more_than(old @heap, none)
 
+  claim @heap.has_worked(old @heap, work, result)
+  claim @now() == old @now() + result * ticks_per_unit(@settings, work)
+
   units = @heap.work(work, limit)
   @timeline.spend_on_chore(units * @settings.costs.of(work))
   units
+}
+
+spec fn ticks_per_unit(settings: Settings, work: Work) -> Int {
+  match work {
+    :mark => settings.costs.mark
+    :sweep => settings.costs.sweep
+    :clear => settings.costs.clear
+  }
 }
 
 spec fn longest_yield(settings: Settings) -> Int {

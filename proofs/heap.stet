@@ -325,3 +325,58 @@ proof fn allocated_a_cell(before: Heap, after: Heap, cell: u32) {
   starts_are_reached(after.graph(), cell)
   prove after.knows_of_its_garbage()
 }
+
+proof fn recount_marks(before: [Page], after: [Page], cell: Int) {
+  require before.size == after.size and 0 <= cell < before.size * 64
+  require every other in 0..before.size * 64 {
+    other == cell or bits_at(after, other).is_marked == bits_at(before, other).is_marked
+  }
+
+  claim count_marked(after) - Int(bits_at(after, cell).is_marked)
+    == count_marked(before) - Int(bits_at(before, cell).is_marked)
+
+  unfold count_marked(before)
+  unfold count_marked(after)
+  count_differs_at(
+    range_list(0, before.size * 64),
+    cell,
+    each => bits_at(after, each).is_marked,
+    each => bits_at(before, each).is_marked,
+  )
+}
+
+proof fn marked_a_cell(before: [Page], after: [Page], cell: u32) {
+  spec index = cell / 64
+
+  require index < before.size and after.size == before.size
+  require every other in 0..before.size { other == index or after[other] == before[other] }
+  require after[index].marked == (before[index].marked | bit_of(cell))
+  require after[index].used == before[index].used
+    and after[index].dirty == before[index].dirty
+    and after[index].held == before[index].held
+
+  claim every other in 0..before.size * 64 {
+    bits_at(after, other)
+      == if other == cell {
+        Bits { ..bits_at(before, cell), is_marked: true }
+      } else {
+        bits_at(before, other)
+      }
+  }
+
+  claim count_marked(after) == count_marked(before) + Int(not bits_at(before, cell).is_marked)
+
+  prove every other in 0..before.size * 64 {
+    bits_at(after, other)
+      == if other == cell {
+        Bits { ..bits_at(before, cell), is_marked: true }
+      } else {
+        bits_at(before, other)
+      }
+  } by {
+    unfold bits_at(before, other)
+    unfold bits_at(after, other)
+  }
+
+  recount_marks(before, after, cell)
+}
