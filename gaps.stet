@@ -10,16 +10,34 @@ pub type Window = Int where 1 <= it <= 1 << 32
 pub type Percent = Int where 0 <= it <= 100
 
 pub type Gaps {
-  window: Window,
+  pub readonly window: Window,
   recent: List<Ticks> = [],  // A ring, once it's full.
   oldest: Size = 0,
   sorted: List<Ticks> = [],
 }
+  claim @recent.size <= @window and (@oldest == 0 or @oldest < @recent.size == @window)
 
-pub fn Gaps.new(window: Window) -> Gaps { Gaps { window } }
+  // Predictions read `sorted`, which has the remembered gaps and no others.
+  claim is_permutation(@sorted, @recent) and @sorted.is_sorted()
+
+// The gaps that are remembered, oldest first.
+pub spec fn Gaps.remembered(self) -> [Ticks] { @recent[@oldest..] + @recent[..@oldest] }
+
+// What's remembered once another gap has ended.
+pub spec fn Gaps.remembered_after(self, gap: Int) -> [Int] {
+  (if @recent.size < @window { @remembered() } else { @remembered()[1..] }) + [gap]
+}
+
+pub fn Gaps.new(window: Window) -> Gaps {
+  claim result.window == window and result.remembered().is_empty()
+
+  Gaps { window }
+}
 
 // Remembers a gap that has ended, and forgets the oldest one if the window is full.
 pub fn Gaps.record(edit self, gap: Ticks) {
+  claim @remembered() == (old self).remembered_after(gap) and @window == old @window
+
   at = @count_below(gap)
   if @recent.size < @window {
     @recent.push(gap)
@@ -27,16 +45,22 @@ pub fn Gaps.record(edit self, gap: Ticks) {
     return
   }
 
-  forgotten = @count_below(replace(edit @recent[@oldest], gap))
+  forgotten = @count_below(@recent[@oldest])
+  prove forgotten < @sorted.size and @sorted[forgotten] == @recent[@oldest]
+  @recent[@oldest] = gap
   @oldest = if @oldest + 1 < @window { @oldest + 1 } else { 0 }
 
   // Only the lengths between the old gap's and the new one's have to move.
   if at <= forgotten {
     @sorted.copy_items(at, at + 1, forgotten - at)
     @sorted[at] = gap
+    prove @sorted
+      == (old @sorted)[..at] + [gap] + (old @sorted)[at..forgotten] + (old @sorted)[forgotten + 1..]
   } else {
     @sorted.copy_items(forgotten + 1, forgotten, at - 1 - forgotten)
     @sorted[at - 1] = gap
+    prove @sorted
+      == (old @sorted)[..forgotten] + (old @sorted)[forgotten + 1..at] + [gap] + (old @sorted)[at..]
   }
 }
 
@@ -62,4 +86,9 @@ pub fn Gaps.first_fit(self, quiet: Ticks, length: Ticks, confidence: Percent) ->
   }
 }
 
-fn Gaps.count_below(self, length: Int) -> Size { @sorted.partition_point(gap => gap < length) }
+fn Gaps.count_below(self, length: Int) -> Size {
+  claim result <= @sorted.size
+  claim every at, gap in @sorted { (gap < length) == (at < result) }
+
+  @sorted.partition_point(gap => gap < length)
+}

@@ -83,7 +83,7 @@ fn first_cell(page: u32, cells: u64) -> u32 {
 fn Page.free_cells(self) -> u64 { ~(@used | @dirty) }
 
 pub fn Heap.new(layout: Layout) -> Heap {
-  claim result.is_sound()
+  claim result.is_sound() and result.layout == layout and result.free == layout.pages * 64
 
   open_pages = List.filled_by(layout.pages, i => u32(layout.pages - 1 - i))
   pages = List.filled(layout.pages, Page {})

@@ -61,6 +61,13 @@ pub type Collector {
   // Wherever a chore was dropped, no root or link leads to an object that has been collected.
   claim @heap.is_sound()
 
+  // The settings are the caller's, and the heap and the predictor follow them.
+  claim @heap.layout == @settings.layout and @gaps.window == @settings.window
+  claim every pub method { @settings == old @settings }
+
+  // Only an arrival ends a gap.
+  claim every pub method except [begin] { identical(@gaps, old @gaps) }
+
   // Only these two ever collect, so their claims cover all chores.
   claim every pub method except [begin, allocate] { Heap.work never called }
 
@@ -68,6 +75,8 @@ pub type Collector {
   claim every pub method except [begin, allocate, finish] { identical(@timeline, old @timeline) }
 
 pub fn Collector.new(settings: Settings = Settings {}) -> Collector {
+  claim result.settings == settings and result.gaps.remembered().is_empty()
+
   Collector {
     settings,
     heap: Heap.new(settings.layout),
@@ -108,6 +117,15 @@ pub fn Collector.begin(edit self, arrival: Ticks) fails TimeError {
     identical(seen, old @gaps) and old @timeline.last_finish + quiet < arrival
   }
 
+  // A gap runs from an order's finish to the next arrival, and is remembered once it has ended.
+  claim if succeeds
+      and old @timeline.last_arrival is not none
+      and arrival > old @timeline.last_finish {
+    @gaps.remembered() == (old @gaps).remembered_after(arrival - old @timeline.last_finish)
+  } else {
+    identical(@gaps, old @gaps)
+  }
+
   // No reachable object is lost or changed.
   claim @heap.keeps_all_but(old @heap, :nowhere)
   claim @heap.holds_no_more_than(old @heap, none)
@@ -142,7 +160,9 @@ pub fn Collector.finish(edit self, service: Ticks) -> Receipt fails TimeError {
   }
 
   claim if succeeds {
-    result.finished() == @now() and @now() == old @now() + service
+    result.finished() == @now()
+      and @now() == old @now() + service
+      and @timeline.last_finish == @now()
   }
 
   claim if succeeds { result.delay() >= 0 and result.queued >= 0 }
@@ -249,10 +269,13 @@ pub fn Collector.set_word(edit self, object: Ref, index: Int, value: Int) {
 
 // The simulation knows when the gap ends, but uses that only to say whether the order has come yet.
 fn Collector.use_gap(edit self, arrival: Ticks) {
+  claim @has_yielded(old @now(), arrival)
+
   claim @heap.keeps_all_but(old @heap, :nowhere) and @heap.holds_no_more_than(old @heap, none)
 
   began = @timeline.last_finish
   while @timeline.now < arrival {
+    invariant @has_yielded(old @now(), arrival)
     invariant @heap.keeps_all_but(old @heap, :nowhere) and @heap.holds_no_more_than(old @heap, none)
 
     (plan, wait) = policy.optional_chore(@settings, @heap, @gaps, @timeline.now - began) else return
@@ -264,11 +287,14 @@ fn Collector.use_gap(edit self, arrival: Ticks) {
 
 // Does an optional chore, but drops it at the first look that finds an order waiting.
 fn Collector.try_chore(edit self, plan: Plan, arrival: Ticks) {
+  claim @has_yielded(old @now(), arrival)
+
   claim @heap.keeps_all_but(old @heap, :nowhere) and @heap.holds_no_more_than(old @heap, none)
 
   (start, free) = (@timeline.now, @heap.free)
   var units = 0, has_more = true
   while has_more and @timeline.now < arrival {
+    invariant @has_yielded(old @now(), arrival)
     invariant @heap.keeps_all_but(old @heap, :nowhere) and @heap.holds_no_more_than(old @heap, none)
 
     units += @work(plan.work, min(@settings.yield_units, plan.units - units))
@@ -309,4 +335,13 @@ spec fn ticks_per_unit(settings: Settings, work: Work) -> Int {
 
 spec fn longest_yield(settings: Settings) -> Int {
   settings.yield_units * max(settings.costs.mark, max(settings.costs.sweep, settings.costs.clear))
+}
+
+// Optional work that began at `start` has run only a little past the arrival, if it ran at all.
+spec fn Collector.has_yielded(self, start: Int, arrival: Int) -> Bool {
+  if start < arrival {
+    start <= @now() < arrival + longest_yield(@settings)
+  } else {
+    @now() == start
+  }
 }
