@@ -105,6 +105,7 @@ pub fn Heap.allocate(edit self) -> Ref {
   proved require @is_sound()
   claim @is_sound()
   claim @holds_no_more_than(old self, result)
+  claim @allocated_since_cycle_began() == (old self).allocated_since_cycle_began() + 1
   claim @keeps_all_but(old self, :nowhere)
   claim @can_reach(result) and not (old self).is_live(result)
   claim every index in 0..@layout.links { @link(result, index) is none }
@@ -275,6 +276,13 @@ pub fn Heap.work(edit self, work: Work, limit: Size) -> Size {
   // The count of units is true, and a unit's real work doesn't grow with the size of the heap.
   claim result <= limit and @has_worked(old self, work, result)
   claim cost.steps() <= result * @steps_per_unit()
+
+  // Allocations are counted from when the latest cycle began.
+  claim if work is :mark and old @phase is :resting and old @may_have_garbage {
+    @allocated_since_cycle_began() == 0
+  } else {
+    @allocated_since_cycle_began() == (old self).allocated_since_cycle_began()
+  }
 
   // It stops short only if that kind of work has run out.
   claim result == limit or not @has_work(work)

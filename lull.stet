@@ -117,6 +117,9 @@ pub fn Collector.begin(edit self, arrival: Ticks) fails TimeError {
     identical(seen, old @gaps) and old @timeline.last_finish + quiet < arrival
   }
 
+  // It's asked with the caller's confidence.
+  claim before Gaps.first_fit(_, _, _, confidence) { confidence == old @settings.confidence }
+
   // A gap runs from an order's finish to the next arrival, and is remembered once it has ended.
   claim if succeeds
       and old @timeline.last_arrival is not none

@@ -68,6 +68,30 @@ pub fn forced_chore(settings: Settings, heap: Heap) -> Plan? {
 // The next chore for a gap that has lasted `quiet` ticks, and how long the gap has to have lasted
 // before it starts. It's the chore that can start soonest.
 pub fn optional_chore(settings: Settings, heap: Heap, gaps: Gaps, quiet: Ticks) -> (Plan, Int)? {
+  spec is_near_reserve = heap.free <= settings.reserve + settings.margin
+
+  // It picks a chore whenever one is due, and never one that isn't.
+  claim if heap.is_sound() {
+    match result {
+      some((plan, _)) => is_due(settings, heap, plan.work)
+      none => not is_due(settings, heap, :mark)
+        and not is_due(settings, heap, :sweep)
+        and not is_due(settings, heap, :clear)
+    }
+  }
+
+  // Near the reserve it starts at once, and otherwise when it's likely to fit.
+  claim if result is some((plan, wait)) {
+    plan.units <= settings.chore_units
+      and if is_near_reserve {
+        plan.reason is :urgent and wait == quiet
+      } else {
+        plan.reason is :predicted
+          and wait
+            == gaps.first_fit(quiet, plan.units * settings.costs.of(plan.work), settings.confidence)
+      }
+  }
+
   is_urgent = heap.free <= settings.reserve + settings.margin
   may_begin_cycle = is_urgent or heap.allocated_since_cycle_began() >= settings.collect_after
 
@@ -85,4 +109,13 @@ pub fn optional_chore(settings: Settings, heap: Heap, gaps: Gaps, quiet: Ticks) 
   }
 
   soonest
+}
+
+// Work that's ready is due, but a new cycle waits for enough allocations or for the margin.
+spec fn is_due(settings: Settings, heap: Heap, work: Work) -> Bool {
+  if work is not :mark or heap.phase is not :resting { return heap.has_work(work) }
+
+  heap.may_have_garbage
+    and (heap.free <= settings.reserve + settings.margin
+      or heap.allocated_since_cycle_began() >= settings.collect_after)
 }
