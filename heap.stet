@@ -273,6 +273,8 @@ pub fn Heap.work(edit self, work: Work, limit: Size) -> Size {
   claim @holds_no_more_than(old self, none)
   claim @keeps_all_but(old self, :nowhere)
 
+  claim never panics
+
   // The count of units is true, and a unit's real work doesn't grow with the size of the heap.
   claim result <= limit and @has_worked(old self, work, result)
   claim cost.steps() <= result * @steps_per_unit()
