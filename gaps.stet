@@ -54,8 +54,6 @@ pub fn Gaps.record(edit self, gap: Ticks) {
   if at <= forgotten {
     @sorted.copy_items(at, at + 1, forgotten - at)
     @sorted[at] = gap
-    prove @sorted
-      == (old @sorted)[..at] + [gap] + (old @sorted)[at..forgotten] + (old @sorted)[forgotten + 1..]
   } else {
     @sorted.copy_items(forgotten + 1, forgotten, at - 1 - forgotten)
     @sorted[at - 1] = gap

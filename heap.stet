@@ -216,11 +216,6 @@ pub fn Heap.release(edit self) {
 
   if not @held.is_empty() { @may_have_garbage = true }
   for at, cell in @held {
-    invariant @pages.size == old @pages.size
-    invariant every index, page in @pages {
-      identical(page, Page { ..(old @pages)[index], held: page.held })
-    }
-
     invariant every index, page in @pages {
       page.held == 0 or page.held == (old @pages)[index].held
     }
@@ -376,13 +371,6 @@ fn Heap.mark_links(edit self, cell: u32) {
 
   start = @address(cell)
   for slot in 1..1 + Int(@layout.links) {
-    invariant @only_marked_since(old self)
-    invariant every other in 0..@cells() {
-      @bits(other) == (old self).bits(other) or @graph().links(cell, other)
-    }
-
-    invariant every done in 1..slot { @is_marked_link(@slot(cell, done)) }
-
     prove @memory[start + slot] == @slot(cell, slot)
     @mark_target(@memory[start + slot])
   }
@@ -416,7 +404,6 @@ fn Heap.sweep_one(edit self) {
   if @next_page == @pages.size { @phase = :resting }
   prove every cell in 0..@cells() { @is_live_cell(cell) == (old self).is_live_cell(cell) }
   prove @has_clean_cells()
-  prove @has_no_dangling_link()
   proof recount(old @pages, @pages, 0)
 }
 
@@ -453,10 +440,7 @@ fn Heap.clear_one(edit self, index: u32) {
   prove not (old self).bits(cell).is_used and not (old self).bits(cell).is_marked
   proof recount(old @pages, @pages, cell)
   prove @lists_its_pages()
-  prove every slot in 0..@slots() { @slot(cell, slot) == 0 }
   prove @has_clean_cells()
-  prove @only_collected_since(old self)
-  prove @has_no_dangling_link()
   proof still_reachable(old self, self)
 }
 

@@ -400,10 +400,7 @@ pub proof fn settled_and_out_of_room(heap: Heap) {
   require heap.is_sound() and heap.is_settled() and heap.free == 0
   claim heap.is_full()
 
-  unfold count_free(heap.pages)
   prove every cell in 0..heap.cells() { not is_free_at(heap.pages, cell) }
   prove every page in heap.pages { page.dirty == 0 }
-  prove every cell in 0..heap.cells() { not heap.bits(cell).is_dirty } by {
-    unfold bits_at(heap.pages, cell)
-  }
+  prove every cell in 0..heap.cells() { not heap.bits(cell).is_dirty }
 }

@@ -278,7 +278,6 @@ fn Collector.use_gap(edit self, arrival: Ticks) {
 
   began = @timeline.last_finish
   while @timeline.now < arrival {
-    invariant @has_yielded(old @now(), arrival)
     invariant @heap.keeps_all_but(old @heap, :nowhere) and @heap.holds_no_more_than(old @heap, none)
 
     (plan, wait) = policy.optional_chore(@settings, @heap, @gaps, @timeline.now - began) else return

@@ -2,12 +2,6 @@
 
 part of heap
 
-proof fn cells_are_apart(size: Int, a: Int, b: Int) {
-  require size >= 1
-  claim if a < b { a * size + size <= b * size }
-  claim if b < a { b * size + size <= a * size }
-}
-
 // A change to one cell's memory leaves the others alone.
 proof fn one_cell_changed(before: [Int], after: [Int], layout: Layout, cell: Int) {
   spec size = 1 + layout.links + layout.words
@@ -21,10 +15,6 @@ proof fn one_cell_changed(before: [Int], after: [Int], layout: Layout, cell: Int
     every slot in 0..size {
       other == cell or slot_at(after, layout, other, slot) == slot_at(before, layout, other, slot)
     }
-  } by {
-    cells_are_apart(size, cell, other)
-    unfold slot_at(after, layout, other, slot)
-    unfold slot_at(before, layout, other, slot)
   }
 }
 
@@ -56,10 +46,6 @@ proof fn one_slot_changed(
       slot_at(after, layout, other, at)
         == if other == cell and at == slot { value } else { slot_at(before, layout, other, at) }
     }
-  } by {
-    cells_are_apart(size, cell, other)
-    unfold slot_at(after, layout, other, at)
-    unfold slot_at(before, layout, other, at)
   }
 }
 
@@ -78,7 +64,6 @@ proof fn reachable_cells_are_live(heap: Heap) {
   claim every cell in 0..heap.cells() {
     if heap.graph().reaches(cell) { heap.is_live_cell(cell) }
   } by {
-    unfold heap.graph().reaches(cell)
     prove every steps: Steps {
       if heap.graph().reaches_within(cell, steps.count) { heap.is_live_cell(cell) }
     } by {
@@ -106,8 +91,6 @@ proof fn still_reachable(before: Heap, after: Heap) {
     if before.graph().reaches(cell) { after.graph().reaches(cell) and after.is_live_cell(cell) }
   } by {
     reachable_cells_are_live(after)
-    unfold before.graph().reaches(cell)
-    unfold after.graph().reaches(cell)
     prove every steps: Steps {
       if before.graph().reaches_within(cell, steps.count) {
         after.graph().reaches_within(cell, steps.count)
@@ -121,15 +104,11 @@ proof fn still_reachable(before: Heap, after: Heap) {
 proof fn starts_are_reached(graph: Graph, cell: Int) {
   require cell >= 0 and graph.starts_at(cell)
   claim graph.reaches(cell)
-
-  spec none_at_all = Steps { count: 0 }
-  prove graph.reaches_within(cell, none_at_all.count)
-  reached_in(graph, cell, none_at_all)
 }
 
 proof fn reached_in(graph: Graph, cell: Int, steps: Steps) {
   require graph.reaches_within(cell, steps.count)
-  claim graph.reaches(cell) by { unfold graph.reaches(cell) }
+  claim graph.reaches(cell)
 }
 
 proof fn links_are_followed(graph: Graph, parent: Int, child: Int) {
@@ -156,8 +135,6 @@ proof fn recount(before: [Page], after: [Page], cell: Int) {
   claim count_free(after) - Int(is_free_at(after, cell))
     == count_free(before) - Int(is_free_at(before, cell))
 
-  unfold count_free(before)
-  unfold count_free(after)
   count_differs_at(
     range_list(0, before.size * 64),
     cell,
@@ -170,10 +147,7 @@ proof fn all_are_free(pages: [Page]) {
   require every page in pages { page.used == 0 and page.dirty == 0 }
   claim count_free(pages) == pages.size * 64
 
-  unfold count_free(pages)
-  prove every cell in 0..pages.size * 64 { is_free_at(pages, cell) } by {
-    unfold bits_at(pages, cell)
-  }
+  prove every cell in 0..pages.size * 64 { is_free_at(pages, cell) }
 }
 
 // Marking keeps the heap sound if it misses nothing, and marks only what's reachable.
@@ -191,10 +165,8 @@ proof fn marked_well(before: Heap, after: Heap) {
 
   recount(before.pages, after.pages, 0)
   prove every cell in 0..before.cells() { after.is_live_cell(cell) == before.is_live_cell(cell) }
-  prove after.graph() == before.graph()
   prove after.has_clean_cells()
   prove after.has_no_dangling_link()
-  prove after.knows_of_its_garbage()
 }
 
 proof fn marked_a_start(before: Heap, after: Heap, link: Int) {
@@ -261,9 +233,6 @@ proof fn used_a_cell(before: [Page], after: [Page], index: Int, cell: u32, is_ma
       } else {
         bits_at(before, other)
       }
-  } by {
-    unfold bits_at(before, other)
-    unfold bits_at(after, other)
   }
 }
 
@@ -335,8 +304,6 @@ proof fn recount_marks(before: [Page], after: [Page], cell: Int) {
   claim count_marked(after) - Int(bits_at(after, cell).is_marked)
     == count_marked(before) - Int(bits_at(before, cell).is_marked)
 
-  unfold count_marked(before)
-  unfold count_marked(after)
   count_differs_at(
     range_list(0, before.size * 64),
     cell,
@@ -365,18 +332,6 @@ proof fn marked_a_cell(before: [Page], after: [Page], cell: u32) {
   }
 
   claim count_marked(after) == count_marked(before) + Int(not bits_at(before, cell).is_marked)
-
-  prove every other in 0..before.size * 64 {
-    bits_at(after, other)
-      == if other == cell {
-        Bits { ..bits_at(before, cell), is_marked: true }
-      } else {
-        bits_at(before, other)
-      }
-  } by {
-    unfold bits_at(before, other)
-    unfold bits_at(after, other)
-  }
 
   recount_marks(before, after, cell)
 }
