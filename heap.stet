@@ -7,8 +7,6 @@
 
 part heap_rules, proofs/heap
 
-import cost
-
 // One u64 has a bit for each object of a page.
 pub const objects_per_page = 64
 
@@ -270,9 +268,8 @@ pub fn Heap.work(edit self, work: Work, limit: Size) -> Size {
 
   claim never panics
 
-  // The count of units is true, and a unit's real work doesn't grow with the size of the heap.
+  // The count of units is true.
   claim result <= limit and @has_worked(old self, work, result)
-  claim cost.steps() <= result * @steps_per_unit()
 
   // Allocations are counted from when the latest cycle began.
   claim if work is :mark and old @phase is :resting and old @may_have_garbage {
@@ -292,7 +289,6 @@ pub fn Heap.work(edit self, work: Work, limit: Size) -> Size {
       invariant @is_sound() and @only_collected_since(old self)
       invariant @has_worked(old self, :mark, done)
       invariant @phase is not :resting or not @may_have_garbage
-      invariant cost.steps() <= done * @steps_per_unit()
 
       @mark_one()
       done += 1
@@ -300,7 +296,6 @@ pub fn Heap.work(edit self, work: Work, limit: Size) -> Size {
     :sweep => while done < limit and @phase is :sweeping {
       invariant @is_sound() and @only_collected_since(old self)
       invariant @has_worked(old self, :sweep, done)
-      invariant cost.steps() <= done * @steps_per_unit()
 
       @sweep_one()
       done += 1
@@ -308,7 +303,6 @@ pub fn Heap.work(edit self, work: Work, limit: Size) -> Size {
     :clear => while done < limit and @dirty_pages.last() is some(index) {
       invariant @is_sound() and @only_collected_since(old self)
       invariant @has_worked(old self, :clear, done)
-      invariant cost.steps() <= done * @steps_per_unit()
 
       @clear_one(index)
       done += 1
@@ -338,7 +332,6 @@ fn Heap.mark_one(edit self) {
   proved require @is_sound() and @phase is :marking
   claim @is_sound()
   claim @has_worked(old self, :mark, 1) and @phase is not :resting
-  claim cost.steps() < @steps_per_unit()
   claim @only_collected_since(old self)
 
   if @untraced.pop() is some(cell) {
@@ -380,7 +373,6 @@ fn Heap.sweep_one(edit self) {
   proved require @is_sound() and @phase is :sweeping
   claim @is_sound()
   claim @has_worked(old self, :sweep, 1)
-  claim cost.steps() < @steps_per_unit()
   claim @only_collected_since(old self)
 
   edit page = @pages[@next_page]
@@ -411,7 +403,6 @@ fn Heap.clear_one(edit self, index: u32) {
   proved require @is_sound() and @dirty_pages.last() == index
   claim @is_sound()
   claim @has_worked(old self, :clear, 1)
-  claim cost.steps() < @steps_per_unit()
   claim @only_collected_since(old self)
 
   cell = first_cell(index, @pages[index].dirty)

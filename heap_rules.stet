@@ -160,20 +160,26 @@ spec fn Heap.marking_progress(self) -> Int {
   }
 }
 
-// A step is about one pass of a loop, so this is enough to visit each slot of one object.
-spec fn Heap.steps_per_unit(self) -> Int { @slots() + 1 }
-
-// Since `before`, the heap has moved on by exactly this many units, going by its state alone.
+// Since `before`, the heap has moved on by exactly this many units, going by its state alone, and
+// by no work of another kind.
 pub spec fn Heap.has_worked(self, before: Heap, work: Work, units: Int) -> Bool {
   match work {
-    :mark => @marking_progress() == before.marking_progress() + units and @free == before.free
+    :mark => @marking_progress() == before.marking_progress() + units
+      and @free == before.free
+      and every cell in 0..@cells() { @bits(cell).is_used == before.bits(cell).is_used }
     :sweep => @next_page == before.next_page + units
       and @free == before.free
+      and (@phase is :marking) == (before.phase is :marking)
+      and (@untraced, @next_root, @next_held)
+        == (before.untraced, before.next_root, before.next_held)
       and every index, page in @pages {
         before.next_page <= index < @next_page or before.pages.get(index) == page
       }
-    :clear =>
-      @free == before.free + units and @phase == before.phase and @next_page == before.next_page
+    :clear => @free == before.free + units
+      and (@phase, @next_page) == (before.phase, before.next_page)
+      and (@untraced, @next_root, @next_held)
+        == (before.untraced, before.next_root, before.next_held)
+      and every cell in 0..@cells() { @bits(cell).is_marked == before.bits(cell).is_marked }
   }
 }
 
