@@ -5,7 +5,7 @@
 // cleared, and only then is it free. All of that is done in work units, and the heap is usable
 // between any two of them, because while marking goes on, storing a reference marks its target.
 
-part heap_rules, proofs/heap
+part heap_rules, proofs/heap, proofs/heap_invariant
 
 // One u64 has a bit for each object of a page.
 pub const objects_per_page = 64
@@ -263,9 +263,7 @@ pub fn Heap.units_ready(self, work: Work, limit: Size) -> Size {
 pub fn Heap.work(edit self, work: Work, limit: Size) -> Size {
   proved require @is_sound()
   claim @is_sound()
-  claim @holds_no_more_than(old self, none)
-  claim @keeps_all_but(old self, :nowhere)
-
+  claim @only_lost_garbage_since(old self)
   claim never panics
 
   // The count of units is true.
@@ -353,14 +351,14 @@ fn Heap.mark_one(edit self) {
 }
 
 fn Heap.mark_links(edit self, cell: u32) {
-  claim every other in 0..@cells() {
-    @bits(other) == (old self).bits(other) or @graph().links(cell, other)
-  }
-
   proved require cell < @cells()
   proved require every slot in 1..1 + @layout.links { @is_live_link(@slot(cell, slot)) }
   claim @only_marked_since(old self)
   claim every slot in 1..1 + @layout.links { @is_marked_link(@slot(cell, slot)) }
+
+  claim every other in 0..@cells() {
+    @bits(other) == (old self).bits(other) or @graph().links(cell, other)
+  }
 
   start = @address(cell)
   for slot in 1..1 + Int(@layout.links) {
@@ -436,11 +434,6 @@ fn Heap.clear_one(edit self, index: u32) {
 }
 
 fn Heap.note_store(edit self, old_link: Int, new_link: Int) {
-  claim if not @may_have_garbage {
-    not old @may_have_garbage
-      and (new_link == 0 or @phase is not :marking or @bits(new_link - 1).is_held)
-  }
-
   proved require @is_live_link(old_link) and @is_live_link(new_link)
   spec marks = new_link != 0 and old @phase is :marking
   claim identical(self, Heap {
@@ -477,6 +470,11 @@ fn Heap.note_store(edit self, old_link: Int, new_link: Int) {
       old @untraced
     }
 
+  claim if not @may_have_garbage {
+    not old @may_have_garbage
+      and (new_link == 0 or @phase is not :marking or @bits(new_link - 1).is_held)
+  }
+
   if old_link != no_link { @hold(u32(old_link - 1)) }
   if new_link != no_link and @phase is :marking {
     // Marking may have passed this slot already, and won't come back to it.
@@ -490,10 +488,6 @@ fn Heap.note_store(edit self, old_link: Int, new_link: Int) {
 }
 
 fn Heap.hold(edit self, cell: u32) {
-  claim if lists_pages(old @pages, @open_pages, @dirty_pages) {
-    lists_pages(@pages, @open_pages, @dirty_pages)
-  }
-
   claim identical(self, Heap { ..old self, pages: @pages, held: @held })
   claim every other in 0..@cells() {
     @bits(other)
@@ -501,6 +495,10 @@ fn Heap.hold(edit self, cell: u32) {
   }
 
   claim @held == if (old self).bits(cell).is_held { old @held } else { old @held + [cell] }
+
+  claim if lists_pages(old @pages, @open_pages, @dirty_pages) {
+    lists_pages(@pages, @open_pages, @dirty_pages)
+  }
 
   edit page = @pages[page_of(cell)]
   if (page.held & bit_of(cell)) != 0 { return }

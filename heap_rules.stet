@@ -1,18 +1,12 @@
-// The words that the heap's claims are written in. None of this is compiled.
+// The words that the heap's claims are written in, and laws that say what they mean to a caller.
+// None of this is compiled.
 
 part of heap
 
+// The heap, read one cell at a time.
+
 // What a page says about one of its cells.
 spec data Bits { is_used: Bool, is_dirty: Bool, is_marked: Bool, is_held: Bool }
-
-spec fn Bits.swept(self) -> Bits {
-  Bits {
-    ..self,
-    is_used: @is_marked,
-    is_dirty: @is_dirty or (@is_used and not @is_marked),
-    is_marked: false,
-  }
-}
 
 spec fn bits_at(pages: [Page], cell: Int) -> Bits {
   opaque
@@ -51,96 +45,104 @@ spec fn Heap.is_live_cell(self, cell: Int) -> Bool {
     and (@bits(cell).is_marked or @phase is not :sweeping or cell < @next_page * 64)
 }
 
-spec fn Heap.is_live_link(self, link: Int) -> Bool { link == 0 or @is_live_cell(link - 1) }
-
-spec fn Heap.is_marked_link(self, link: Int) -> Bool { link == 0 or @bits(link - 1).is_marked }
-
+// Whether a stored root or link means this target.
 spec fn Heap.stands_for(self, link: Int, target: Ref?) -> Bool {
   object = target else return link == 0
   link == object.cell + 1 and @slot(object.cell, 0) == object.serial
 }
 
-// This holds between any two work units, and any two calls.
-pub spec fn Heap.is_sound(self) -> Bool {
-  @lists_its_pages()
-    and @has_clean_cells()
-    and @has_no_dangling_link()
-    and @marking_misses_nothing()
-    and @free == count_free(@pages)
-    and @knows_of_its_garbage()
+// What's reachable, and what it means to keep it.
+
+// All that decides what's reachable.
+spec data ObjectGraph { layout: Layout, roots: [Int], held: [u32], memory: [Int] }
+
+// An `any` over an Int would stop at 64 bits.
+spec data Steps { count: Int }
+
+spec fn Heap.graph(self) -> ObjectGraph {
+  ObjectGraph { layout: @layout, roots: @roots, held: @held, memory: @memory }
 }
 
-// `open_pages` and `dirty_pages` list just the pages that they should, once each.
-spec fn Heap.lists_its_pages(self) -> Bool {
-  lists_pages(@pages, @open_pages, @dirty_pages)
-    and (@phase is not :sweeping or @next_page < @pages.size)
+spec fn ObjectGraph.starts_at(self, cell: Int) -> Bool {
+  (any link in @roots { link == cell + 1 }) or any each in @held { each == cell }
 }
 
-spec fn lists_pages(pages: [Page], open: [u32], dirty: [u32]) -> Bool {
-  (every index in open { index < pages.size })
-    and (every index in dirty { index < pages.size })
-    and every index, page in pages {
-      open.count(each => each == index) == Int((page.used | page.dirty) != u64.max_value())
-        and dirty.count(each => each == index) == Int(page.dirty != 0)
-    }
+spec fn ObjectGraph.links(self, parent: Int, child: Int) -> Bool {
+  any slot in 1..1 + @layout.links { slot_at(@memory, @layout, parent, slot) == child + 1 }
 }
 
-// A free cell holds only zeros, no mark outlasts its sweep, and a cell whose `held` bit is set is
-// in `held`.
-spec fn Heap.has_clean_cells(self) -> Bool {
-  (every cell in 0..@cells() {
-    if is_free_at(@pages, cell) {
-      every slot in 0..@slots() { @slot(cell, slot) == 0 }
-    }
-  })
-    and (every cell in 0..@cells() {
-      if @bits(cell).is_marked {
-        @phase is :marking or (@phase is :sweeping and cell >= @next_page * 64)
-      }
-    })
-    and every cell in 0..@cells() {
-      if @bits(cell).is_held {
-        any each in @held { each == cell }
-      }
-    }
+spec fn ObjectGraph.reaches_within(self, cell: Int, steps: Int) -> Bool {
+  decreases steps
+
+  if cell < 0 { return false }
+  if @starts_at(cell) { return true }
+  steps > 0 and any parent in 0..@layout.pages * 64 {
+    @reaches_within(parent, steps - 1) and @links(parent, cell)
+  }
 }
 
-// The roots, the held cells and the links of live objects all lead to live objects.
-spec fn Heap.has_no_dangling_link(self) -> Bool {
-  (every link in @roots { @is_live_link(link) })
-    and (every cell in @held { @is_live_cell(cell) })
-    and every cell in 0..@cells() {
-      if @is_live_cell(cell) {
-        every slot in 1..1 + @layout.links { @is_live_link(@slot(cell, slot)) }
-      }
-    }
-}
-
-// Nothing that marking has finished with leads to an unmarked cell.
-spec fn Heap.marking_misses_nothing(self) -> Bool {
-  if @phase is not :marking { return @untraced.is_empty() }
-
-  @next_root <= @roots.size
-    and @next_held <= @held.size
-    and (every index in 0..@next_root { @is_marked_link(@roots[index]) })
-    and (every index in 0..@next_held { @bits(@held[index]).is_marked })
-    and (every cell in @untraced { cell < @cells() and @bits(cell).is_marked })
-    and every cell in 0..@cells() {
-      if @bits(cell).is_marked and not (any each in @untraced { each == cell }) {
-        every slot in 1..1 + @layout.links { @is_marked_link(@slot(cell, slot)) }
-      }
-    }
-}
-
-spec fn is_free_at(pages: [Page], cell: Int) -> Bool {
-  not bits_at(pages, cell).is_used and not bits_at(pages, cell).is_dirty
-}
-
-spec fn count_free(pages: [Page]) -> Int {
+// Some chain of links leads to the cell, from a root or a held cell.
+spec fn ObjectGraph.reaches(self, cell: Int) -> Bool {
   opaque
 
-  range_list(0, pages.size * 64).count(cell => is_free_at(pages, cell))
+  any steps: Steps { @reaches_within(cell, steps.count) }
 }
+
+pub spec fn Heap.can_reach(self, object: Ref) -> Bool {
+  object.cell < @cells()
+    and @graph().reaches(object.cell)
+    and @slot(object.cell, 0) == object.serial
+}
+
+// Every cell has a reachable object.
+pub spec fn Heap.is_full(self) -> Bool {
+  every cell in 0..@cells() { @graph().reaches(cell) }
+}
+
+// Something that a caller can store to.
+pub spec type Place = nowhere | root(Int) | link(Ref, Int) | word(Ref, Int)
+
+spec fn Heap.is_slot(self, place: Place, cell: Int, slot: Int) -> Bool {
+  match place {
+    :nowhere | :root(_) => false
+    :link(object, index) =>
+      @stands_for(cell + 1, object) and slot == 1 + index and 0 <= index < @layout.links
+    :word(object, index) =>
+      @stands_for(cell + 1, object) and slot == 1 + @layout.links + index and index >= 0
+  }
+}
+
+// Whatever was reachable still is, and none of it has changed but this one place.
+pub spec fn Heap.keeps_all_but(self, before: Heap, changed: Place) -> Bool {
+  @layout == before.layout
+    and (every index in 0..@roots.size {
+      @roots[index] == before.roots[index] or (changed is :root(root) and root == index)
+    })
+    and every cell in 0..@cells() {
+      if before.graph().reaches(cell) {
+        @graph().reaches(cell) and every slot in 0..@slots() {
+          @slot(cell, slot) == before.slot(cell, slot) or @is_slot(changed, cell, slot)
+        }
+      }
+    }
+}
+
+// Nothing has come to be held since `before`, except perhaps this object.
+pub spec fn Heap.holds_no_more_than(self, before: Heap, object: Ref?) -> Bool {
+  @held == before.held or (object is some(newest) and @held == before.held + [newest.cell])
+}
+
+// Nothing that was reachable has changed, and nothing more is held.
+pub spec fn Heap.only_lost_garbage_since(self, before: Heap) -> Bool {
+  @keeps_all_but(before, :nowhere) and @holds_no_more_than(before, none)
+}
+
+// The roots and all the objects are as they were, but nothing is held.
+pub spec fn Heap.only_released_since(self, before: Heap) -> Bool {
+  @graph() == ObjectGraph { ..before.graph(), held: [] }
+}
+
+// What a work unit is.
 
 spec fn count_marked(pages: [Page]) -> Int {
   opaque
@@ -183,117 +185,6 @@ pub spec fn Heap.has_worked(self, before: Heap, work: Work, units: Int) -> Bool 
   }
 }
 
-// Unless another cycle is called for, all that the latest one keeps is reachable.
-spec fn Heap.knows_of_its_garbage(self) -> Bool {
-  @may_have_garbage or every cell in 0..@cells() {
-    if @is_live_cell(cell) and (@bits(cell).is_marked or @phase is not :marking) {
-      @graph().reaches(cell)
-    }
-  }
-}
-
-// All that has happened since `before` is that some cells were marked, and are waiting to be
-// traced.
-spec fn Heap.only_marked_since(self, before: Heap) -> Bool {
-  identical(self, Heap { ..before, pages: @pages, untraced: @untraced })
-    and lists_pages(@pages, @open_pages, @dirty_pages)
-      == lists_pages(before.pages, @open_pages, @dirty_pages)
-    and (every cell in 0..@cells() {
-      @bits(cell) == before.bits(cell)
-        or (@bits(cell) == Bits { ..before.bits(cell), is_marked: true }
-          and @bits(cell).is_used
-          and any each in @untraced { each == cell })
-    })
-    and @traced() == before.traced()
-    and @untraced.size >= before.untraced.size
-    and (every at, cell in @untraced {
-      if at < before.untraced.size {
-        cell == before.untraced[at]
-      } else {
-        cell < @cells() and @bits(cell).is_marked
-      }
-    })
-}
-
-// Something that a caller can store to.
-pub spec type Place = nowhere | root(Int) | link(Ref, Int) | word(Ref, Int)
-
-// All that decides what's reachable.
-spec data Graph { layout: Layout, roots: [Int], held: [u32], memory: [Int] }
-
-// An `any` over an Int would stop at 64 bits.
-spec data Steps { count: Int }
-
-spec fn Heap.graph(self) -> Graph {
-  Graph { layout: @layout, roots: @roots, held: @held, memory: @memory }
-}
-
-spec fn Graph.starts_at(self, cell: Int) -> Bool {
-  (any link in @roots { link == cell + 1 }) or any each in @held { each == cell }
-}
-
-spec fn Graph.links(self, parent: Int, child: Int) -> Bool {
-  any slot in 1..1 + @layout.links { slot_at(@memory, @layout, parent, slot) == child + 1 }
-}
-
-spec fn Graph.reaches_within(self, cell: Int, steps: Int) -> Bool {
-  decreases steps
-
-  if cell < 0 { return false }
-  if @starts_at(cell) { return true }
-  steps > 0 and any parent in 0..@layout.pages * 64 {
-    @reaches_within(parent, steps - 1) and @links(parent, cell)
-  }
-}
-
-// Some chain of links leads to the cell, from a root or a held cell.
-spec fn Graph.reaches(self, cell: Int) -> Bool {
-  opaque
-
-  any steps: Steps { @reaches_within(cell, steps.count) }
-}
-
-pub spec fn Heap.can_reach(self, object: Ref) -> Bool {
-  object.cell < @cells()
-    and @graph().reaches(object.cell)
-    and @slot(object.cell, 0) == object.serial
-}
-
-spec fn Heap.is_slot(self, place: Place, cell: Int, slot: Int) -> Bool {
-  match place {
-    :nowhere | :root(_) => false
-    :link(object, index) =>
-      @stands_for(cell + 1, object) and slot == 1 + index and 0 <= index < @layout.links
-    :word(object, index) =>
-      @stands_for(cell + 1, object) and slot == 1 + @layout.links + index and index >= 0
-  }
-}
-
-// Whatever was reachable still is, and none of it has changed but this one place.
-pub spec fn Heap.keeps_all_but(self, before: Heap, changed: Place) -> Bool {
-  @layout == before.layout
-    and (every index in 0..@roots.size {
-      @roots[index] == before.roots[index] or (changed is :root(root) and root == index)
-    })
-    and every cell in 0..@cells() {
-      if before.graph().reaches(cell) {
-        @graph().reaches(cell) and every slot in 0..@slots() {
-          @slot(cell, slot) == before.slot(cell, slot) or @is_slot(changed, cell, slot)
-        }
-      }
-    }
-}
-
-// Every cell has a reachable object.
-pub spec fn Heap.is_full(self) -> Bool {
-  every cell in 0..@cells() { @graph().reaches(cell) }
-}
-
-// Nothing has come to be held since `before`, except perhaps this object.
-pub spec fn Heap.holds_no_more_than(self, before: Heap, object: Ref?) -> Bool {
-  @held == before.held or (object is some(newest) and @held == before.held + [newest.cell])
-}
-
 pub spec fn Heap.has_work(self, work: Work) -> Bool {
   match work {
     :mark => @phase is :marking or (@phase is :resting and @may_have_garbage)
@@ -306,45 +197,7 @@ pub spec fn Heap.is_settled(self) -> Bool {
   not @has_work(:mark) and not @has_work(:sweep) and not @has_work(:clear)
 }
 
-// The roots and all the objects are as they were, but nothing is held.
-pub spec fn Heap.only_released_since(self, before: Heap) -> Bool {
-  @graph() == Graph { ..before.graph(), held: [] }
-}
-
-// Some objects may have died since `before`, and the others are as they were.
-spec fn Heap.only_collected_since(self, before: Heap) -> Bool {
-  @layout == before.layout
-    and @roots == before.roots
-    and @held == before.held
-    and every cell in 0..@cells() {
-      if @is_live_cell(cell) {
-        before.is_live_cell(cell)
-          and every slot in 0..@slots() { @slot(cell, slot) == before.slot(cell, slot) }
-      }
-    }
-}
-
-// Each root, held cell and link of a live object is still there, or else its target is now held.
-spec fn Heap.drops_no_target_of(self, before: Heap) -> Bool {
-  @layout == before.layout
-    and (every cell in before.held {
-      any each in @held { each == cell }
-    })
-    and (every index, link in before.roots {
-      link == 0 or @roots[index] == link or any each in @held { each == link - 1 }
-    })
-    and every cell in 0..@cells() {
-      if @is_live_cell(cell) {
-        every slot in 1..1 + @layout.links {
-          before.slot(cell, slot) == 0
-            or @slot(cell, slot) == before.slot(cell, slot)
-            or any each in @held { each == before.slot(cell, slot) - 1 }
-        }
-      }
-    }
-}
-
-// The laws below say what those words mean to a caller, by the methods that read the heap.
+// The laws, which are stated by the methods that read the heap.
 
 // A root's target is reachable, and so is whatever a reachable object links to.
 pub proof fn roots_are_reachable(heap: Heap, index: Int) {

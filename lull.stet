@@ -130,8 +130,7 @@ pub fn Collector.begin(edit self, arrival: Ticks) fails TimeError {
   }
 
   // No reachable object is lost or changed.
-  claim @heap.keeps_all_but(old @heap, :nowhere)
-  claim @heap.holds_no_more_than(old @heap, none)
+  claim @heap.only_lost_garbage_since(old @heap)
 
   claim if succeeds { @is_serving() and @timeline.last_arrival == arrival }
   claim fails == (old @timeline.last_arrival is some(previous) and arrival < previous)
@@ -204,7 +203,7 @@ pub fn Collector.allocate(edit self) -> Ref fails OutOfMemory {
   }
 
   while policy.forced_chore(@settings, @heap) is some(plan) {
-    invariant @heap.keeps_all_but(old @heap, :nowhere) and @heap.holds_no_more_than(old @heap, none)
+    invariant @heap.only_lost_garbage_since(old @heap)
 
     @force(plan)
     if @heap.free > 0 { break }
@@ -273,12 +272,11 @@ pub fn Collector.set_word(edit self, object: Ref, index: Int, value: Int) {
 // The simulation knows when the gap ends, but uses that only to say whether the order has come yet.
 fn Collector.use_gap(edit self, arrival: Ticks) {
   claim @has_yielded(old @now(), arrival)
-
-  claim @heap.keeps_all_but(old @heap, :nowhere) and @heap.holds_no_more_than(old @heap, none)
+  claim @heap.only_lost_garbage_since(old @heap)
 
   began = @timeline.last_finish
   while @timeline.now < arrival {
-    invariant @heap.keeps_all_but(old @heap, :nowhere) and @heap.holds_no_more_than(old @heap, none)
+    invariant @heap.only_lost_garbage_since(old @heap)
 
     (plan, wait) = policy.optional_chore(@settings, @heap, @gaps, @timeline.now - began) else return
     if wait >= arrival - began { return }
@@ -290,14 +288,13 @@ fn Collector.use_gap(edit self, arrival: Ticks) {
 // Does an optional chore, but drops it at the first look that finds an order waiting.
 fn Collector.try_chore(edit self, plan: Plan, arrival: Ticks) {
   claim @has_yielded(old @now(), arrival)
-
-  claim @heap.keeps_all_but(old @heap, :nowhere) and @heap.holds_no_more_than(old @heap, none)
+  claim @heap.only_lost_garbage_since(old @heap)
 
   (start, free) = (@timeline.now, @heap.free)
   var units = 0, has_more = true
   while has_more and @timeline.now < arrival {
     invariant @has_yielded(old @now(), arrival)
-    invariant @heap.keeps_all_but(old @heap, :nowhere) and @heap.holds_no_more_than(old @heap, none)
+    invariant @heap.only_lost_garbage_since(old @heap)
 
     units += @work(plan.work, min(@settings.yield_units, plan.units - units))
     has_more = units < plan.units and @heap.units_ready(plan.work, 1) > 0
@@ -308,7 +305,7 @@ fn Collector.try_chore(edit self, plan: Plan, arrival: Ticks) {
 }
 
 fn Collector.force(edit self, plan: Plan) {
-  claim @heap.keeps_all_but(old @heap, :nowhere) and @heap.holds_no_more_than(old @heap, none)
+  claim @heap.only_lost_garbage_since(old @heap)
 
   (start, free) = (@timeline.now, @heap.free)
   units = @work(plan.work, plan.units)
@@ -317,8 +314,7 @@ fn Collector.force(edit self, plan: Plan) {
 
 // All of the collector's work is done here, so none of it escapes the clock.
 fn Collector.work(edit self, work: Work, limit: Size) -> Size {
-  claim @heap.keeps_all_but(old @heap, :nowhere) and @heap.holds_no_more_than(old @heap, none)
-
+  claim @heap.only_lost_garbage_since(old @heap)
   claim @heap.has_worked(old @heap, work, result)
   claim @now() == old @now() + result * ticks_per_unit(@settings, work)
 

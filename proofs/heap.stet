@@ -2,6 +2,8 @@
 
 part of heap
 
+// Memory and pages.
+
 // A change to one cell's memory leaves the others alone.
 proof fn one_cell_changed(before: [Int], after: [Int], layout: Layout, cell: Int) {
   spec size = 1 + layout.links + layout.words
@@ -16,16 +18,6 @@ proof fn one_cell_changed(before: [Int], after: [Int], layout: Layout, cell: Int
       other == cell or slot_at(after, layout, other, slot) == slot_at(before, layout, other, slot)
     }
   }
-}
-
-proof fn counts_down(pages: [u32]) {
-  require every at, index in pages { index == pages.size - 1 - at }
-  claim every index in 0..pages.size { pages.count(each => each == index) == 1 }
-  claim every index: Int {
-    if index >= pages.size { pages.count(each => each == index) == 0 }
-  }
-
-  if pages.size > 0 { counts_down(pages[1..]) }
 }
 
 proof fn one_slot_changed(
@@ -46,6 +38,141 @@ proof fn one_slot_changed(
       slot_at(after, layout, other, at)
         == if other == cell and at == slot { value } else { slot_at(before, layout, other, at) }
     }
+  }
+}
+
+// A new heap lists each page once.
+proof fn counts_down(pages: [u32]) {
+  require every at, index in pages { index == pages.size - 1 - at }
+  claim every index in 0..pages.size { pages.count(each => each == index) == 1 }
+  claim every index: Int {
+    if index >= pages.size { pages.count(each => each == index) == 0 }
+  }
+
+  if pages.size > 0 { counts_down(pages[1..]) }
+}
+
+proof fn all_are_free(pages: [Page]) {
+  require every page in pages { page.used == 0 and page.dirty == 0 }
+  claim count_free(pages) == pages.size * 64
+
+  prove every cell in 0..pages.size * 64 { is_free_at(pages, cell) }
+}
+
+// If at most this one cell became free or stopped being free, the count follows it.
+proof fn recount(before: [Page], after: [Page], cell: Int) {
+  require before.size == after.size and 0 <= cell < before.size * 64
+  require every other in 0..before.size * 64 {
+    other == cell or is_free_at(after, other) == is_free_at(before, other)
+  }
+
+  claim count_free(after) - Int(is_free_at(after, cell))
+    == count_free(before) - Int(is_free_at(before, cell))
+
+  count_differs_at(
+    range_list(0, before.size * 64),
+    cell,
+    each => is_free_at(after, each),
+    each => is_free_at(before, each),
+  )
+}
+
+// The same, for the count of marked cells.
+proof fn recount_marks(before: [Page], after: [Page], cell: Int) {
+  require before.size == after.size and 0 <= cell < before.size * 64
+  require every other in 0..before.size * 64 {
+    other == cell or bits_at(after, other).is_marked == bits_at(before, other).is_marked
+  }
+
+  claim count_marked(after) - Int(bits_at(after, cell).is_marked)
+    == count_marked(before) - Int(bits_at(before, cell).is_marked)
+
+  count_differs_at(
+    range_list(0, before.size * 64),
+    cell,
+    each => bits_at(after, each).is_marked,
+    each => bits_at(before, each).is_marked,
+  )
+}
+
+proof fn used_a_cell(before: [Page], after: [Page], index: Int, cell: u32, is_marked: Bool) {
+  require 0 <= index < before.size and after.size == before.size and before[index].free_cells() != 0
+
+  spec page = before[index]
+
+  require cell == index * 64 + page.free_cells().trailing_zeros()
+  require every other in 0..before.size { other == index or after[other] == before[other] }
+  require after[index].used == (page.used | bit_of(cell))
+  require after[index].marked == if is_marked { page.marked | bit_of(cell) } else { page.marked }
+  require after[index].dirty == page.dirty and after[index].held == page.held
+
+  claim cell / 64 == index and is_free_at(before, cell)
+  claim every other in 0..before.size * 64 {
+    bits_at(after, other)
+      == if other == cell {
+        Bits { ..bits_at(before, cell), is_used: true, is_marked }
+      } else {
+        bits_at(before, other)
+      }
+  }
+}
+
+proof fn marked_a_cell(before: [Page], after: [Page], cell: u32) {
+  spec index = cell / 64
+
+  require index < before.size and after.size == before.size
+  require every other in 0..before.size { other == index or after[other] == before[other] }
+  require after[index].marked == (before[index].marked | bit_of(cell))
+  require after[index].used == before[index].used
+    and after[index].dirty == before[index].dirty
+    and after[index].held == before[index].held
+
+  claim every other in 0..before.size * 64 {
+    bits_at(after, other)
+      == if other == cell {
+        Bits { ..bits_at(before, cell), is_marked: true }
+      } else {
+        bits_at(before, other)
+      }
+  }
+
+  claim count_marked(after) == count_marked(before) + Int(not bits_at(before, cell).is_marked)
+
+  recount_marks(before, after, cell)
+}
+
+spec fn Bits.swept(self) -> Bits {
+  Bits {
+    ..self,
+    is_used: @is_marked,
+    is_dirty: @is_dirty or (@is_used and not @is_marked),
+    is_marked: false,
+  }
+}
+
+// Reachability.
+
+proof fn starts_are_reached(graph: ObjectGraph, cell: Int) {
+  require cell >= 0 and graph.starts_at(cell)
+  claim graph.reaches(cell)
+}
+
+proof fn reached_in(graph: ObjectGraph, cell: Int, steps: Steps) {
+  require graph.reaches_within(cell, steps.count)
+  claim graph.reaches(cell)
+}
+
+proof fn links_are_followed(graph: ObjectGraph, parent: Int, child: Int) {
+  require 0 <= parent < graph.layout.pages * 64 and child >= 0
+  require graph.reaches(parent) and graph.links(parent, child)
+  claim graph.reaches(child)
+
+  unfold graph.reaches(parent)
+  prove every steps: Steps {
+    if graph.reaches_within(parent, steps.count) { graph.reaches(child) }
+  } by {
+    prove graph.reaches_within(parent, max(steps.count, 0))
+    reached_in(graph, child, Steps { count: max(steps.count, 0) + 1 })
   }
 }
 
@@ -72,6 +199,26 @@ proof fn reachable_cells_are_live(heap: Heap) {
   }
 }
 
+// Each root, held cell and link of a live object is still there, or else its target is now held.
+spec fn Heap.drops_no_target_of(self, before: Heap) -> Bool {
+  @layout == before.layout
+    and (every cell in before.held {
+      any each in @held { each == cell }
+    })
+    and (every index, link in before.roots {
+      link == 0 or @roots[index] == link or any each in @held { each == link - 1 }
+    })
+    and every cell in 0..@cells() {
+      if @is_live_cell(cell) {
+        every slot in 1..1 + @layout.links {
+          before.slot(cell, slot) == 0
+            or @slot(cell, slot) == before.slot(cell, slot)
+            or any each in @held { each == before.slot(cell, slot) - 1 }
+        }
+      }
+    }
+}
+
 proof fn still_within(before: Heap, after: Heap, steps: Int) {
   require after.has_no_dangling_link() and after.drops_no_target_of(before)
   decreases steps
@@ -85,6 +232,7 @@ proof fn still_within(before: Heap, after: Heap, steps: Int) {
   }
 }
 
+// Whatever was reachable stays so, since a chain that was cut goes on from a held cell.
 proof fn still_reachable(before: Heap, after: Heap) {
   require after.has_no_dangling_link() and after.drops_no_target_of(before)
   claim every cell in 0..after.cells() {
@@ -101,53 +249,42 @@ proof fn still_reachable(before: Heap, after: Heap) {
   }
 }
 
-proof fn starts_are_reached(graph: Graph, cell: Int) {
-  require cell >= 0 and graph.starts_at(cell)
-  claim graph.reaches(cell)
+// The steps that keep the heap sound.
+
+// Some objects may have died since `before`, and the others are as they were.
+spec fn Heap.only_collected_since(self, before: Heap) -> Bool {
+  @layout == before.layout
+    and @roots == before.roots
+    and @held == before.held
+    and every cell in 0..@cells() {
+      if @is_live_cell(cell) {
+        before.is_live_cell(cell)
+          and every slot in 0..@slots() { @slot(cell, slot) == before.slot(cell, slot) }
+      }
+    }
 }
 
-proof fn reached_in(graph: Graph, cell: Int, steps: Steps) {
-  require graph.reaches_within(cell, steps.count)
-  claim graph.reaches(cell)
-}
-
-proof fn links_are_followed(graph: Graph, parent: Int, child: Int) {
-  require 0 <= parent < graph.layout.pages * 64 and child >= 0
-  require graph.reaches(parent) and graph.links(parent, child)
-  claim graph.reaches(child)
-
-  unfold graph.reaches(parent)
-  prove every steps: Steps {
-    if graph.reaches_within(parent, steps.count) { graph.reaches(child) }
-  } by {
-    prove graph.reaches_within(parent, max(steps.count, 0))
-    reached_in(graph, child, Steps { count: max(steps.count, 0) + 1 })
-  }
-}
-
-// If at most this one cell became free or stopped being free, the count follows it.
-proof fn recount(before: [Page], after: [Page], cell: Int) {
-  require before.size == after.size and 0 <= cell < before.size * 64
-  require every other in 0..before.size * 64 {
-    other == cell or is_free_at(after, other) == is_free_at(before, other)
-  }
-
-  claim count_free(after) - Int(is_free_at(after, cell))
-    == count_free(before) - Int(is_free_at(before, cell))
-
-  count_differs_at(
-    range_list(0, before.size * 64),
-    cell,
-    each => is_free_at(after, each),
-    each => is_free_at(before, each),
-  )
-}
-
-proof fn all_are_free(pages: [Page]) {
-  require every page in pages { page.used == 0 and page.dirty == 0 }
-  claim count_free(pages) == pages.size * 64
-
-  prove every cell in 0..pages.size * 64 { is_free_at(pages, cell) }
+// All that has happened since `before` is that some cells were marked, and are waiting to be
+// traced.
+spec fn Heap.only_marked_since(self, before: Heap) -> Bool {
+  identical(self, Heap { ..before, pages: @pages, untraced: @untraced })
+    and lists_pages(@pages, @open_pages, @dirty_pages)
+      == lists_pages(before.pages, @open_pages, @dirty_pages)
+    and (every cell in 0..@cells() {
+      @bits(cell) == before.bits(cell)
+        or (@bits(cell) == Bits { ..before.bits(cell), is_marked: true }
+          and @bits(cell).is_used
+          and any each in @untraced { each == cell })
+    })
+    and @traced() == before.traced()
+    and @untraced.size >= before.untraced.size
+    and (every at, cell in @untraced {
+      if at < before.untraced.size {
+        cell == before.untraced[at]
+      } else {
+        cell < @cells() and @bits(cell).is_marked
+      }
+    })
 }
 
 // Marking keeps the heap sound if it misses nothing, and marks only what's reachable.
@@ -169,6 +306,7 @@ proof fn marked_well(before: Heap, after: Heap) {
   prove after.has_no_dangling_link()
 }
 
+// This is a unit of marking that follows a root or a held cell.
 proof fn marked_a_start(before: Heap, after: Heap, link: Int) {
   require before.is_sound() and before.phase is :marking and after.only_marked_since(before)
   require link == 0 or (link > 0 and before.graph().starts_at(link - 1))
@@ -184,6 +322,7 @@ proof fn marked_a_start(before: Heap, after: Heap, link: Int) {
   marked_well(before, after)
 }
 
+// This is one that follows an object's links, after taking it from `untraced`.
 proof fn traced_a_cell(before: Heap, popped: Heap, after: Heap, cell: u32) {
   require before.is_sound() and before.phase is :marking and before.untraced.last() == cell
   require identical(popped, Heap {
@@ -212,28 +351,6 @@ proof fn traced_a_cell(before: Heap, popped: Heap, after: Heap, cell: u32) {
   prove after.marking_misses_nothing()
 
   marked_well(before, after)
-}
-
-proof fn used_a_cell(before: [Page], after: [Page], index: Int, cell: u32, is_marked: Bool) {
-  require 0 <= index < before.size and after.size == before.size and before[index].free_cells() != 0
-
-  spec page = before[index]
-
-  require cell == index * 64 + page.free_cells().trailing_zeros()
-  require every other in 0..before.size { other == index or after[other] == before[other] }
-  require after[index].used == (page.used | bit_of(cell))
-  require after[index].marked == if is_marked { page.marked | bit_of(cell) } else { page.marked }
-  require after[index].dirty == page.dirty and after[index].held == page.held
-
-  claim cell / 64 == index and is_free_at(before, cell)
-  claim every other in 0..before.size * 64 {
-    bits_at(after, other)
-      == if other == cell {
-        Bits { ..bits_at(before, cell), is_used: true, is_marked }
-      } else {
-        bits_at(before, other)
-      }
-  }
 }
 
 proof fn allocated_a_cell(before: Heap, after: Heap, cell: u32) {
@@ -293,45 +410,4 @@ proof fn allocated_a_cell(before: Heap, after: Heap, cell: u32) {
   reachable_cells_are_live(before)
   starts_are_reached(after.graph(), cell)
   prove after.knows_of_its_garbage()
-}
-
-proof fn recount_marks(before: [Page], after: [Page], cell: Int) {
-  require before.size == after.size and 0 <= cell < before.size * 64
-  require every other in 0..before.size * 64 {
-    other == cell or bits_at(after, other).is_marked == bits_at(before, other).is_marked
-  }
-
-  claim count_marked(after) - Int(bits_at(after, cell).is_marked)
-    == count_marked(before) - Int(bits_at(before, cell).is_marked)
-
-  count_differs_at(
-    range_list(0, before.size * 64),
-    cell,
-    each => bits_at(after, each).is_marked,
-    each => bits_at(before, each).is_marked,
-  )
-}
-
-proof fn marked_a_cell(before: [Page], after: [Page], cell: u32) {
-  spec index = cell / 64
-
-  require index < before.size and after.size == before.size
-  require every other in 0..before.size { other == index or after[other] == before[other] }
-  require after[index].marked == (before[index].marked | bit_of(cell))
-  require after[index].used == before[index].used
-    and after[index].dirty == before[index].dirty
-    and after[index].held == before[index].held
-
-  claim every other in 0..before.size * 64 {
-    bits_at(after, other)
-      == if other == cell {
-        Bits { ..bits_at(before, cell), is_marked: true }
-      } else {
-        bits_at(before, other)
-      }
-  }
-
-  claim count_marked(after) == count_marked(before) + Int(not bits_at(before, cell).is_marked)
-
-  recount_marks(before, after, cell)
 }
