@@ -18,6 +18,7 @@
 - An order is waiting from the tick that it arrives, so no optional chore starts on that tick.
 - A gap that has outlasted all the remembered ones is expected to go on for as long again as it has outlasted them.
 - Of the chores that are ready, the one that can start soonest is picked. A tie goes to clearing, then sweeping, then marking.
+- Besides a unit for each root and each object that it traces, marking takes one for each object that the order being served has made or unlinked, and one to find that nothing is left.
 - A dropped chore keeps the work that it did.
 - No cycle begins unless the heap has changed since the last one began, so a long silence costs nothing.
 - A dead object counts as free only once it has been cleared. Allocating and storing take no ticks of their own.

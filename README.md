@@ -72,15 +72,28 @@ predicted gaps             4,001           3,670         246,818
 That stream has a burst that's long enough to reach the reserve, which is why waiting for a likely gap has a worse longest delay than using them all. A replay takes about 0.2 µs of real time for each order, including the matching.
 
 ## What's proved
+These hold for all settings, and for every call that returns or fails. An object is *reachable* if links lead to it from a root, or from an object that the order being served has made or unlinked. heap_rules.stet has the exact words.
+
+**The heap**
+- No reachable object is lost or changed, wherever a chore is dropped. A store changes just the place that it names, and reads back as it was stored. A new object is blank, and is none of the reachable ones.
+- An allocation fails only when every cell of the heap has a reachable object.
+- Marking, sweeping and clearing never panic.
+
+**Waiting**
 - No chore starts while an order is waiting, unless that order allocates at or below the reserve. Above it, an allocation succeeds and takes no time.
 - An optional chore does at most `yield_units` units between looks for an order. So an order that isn't behind another is taken up sooner than that many units of the slowest kind would take.
-- The predictor is asked about a gap with only the gaps that ended before it.
+- The count of units is true, and the clock is charged for each at its cost. A unit follows one root or one object, or ends the marking, or sweeps one page, or frees one object. That's measured on the heap's state, so it isn't a limit on real time.
 - The delay on a receipt is exactly the order's finishing tick, less that of an engine that gets the same orders and never collects.
 
+**Predicting**
+- The predictor remembers just the last `window` gaps, each from an order's finish to a later arrival. It's asked about a gap with only the gaps that ended before it, and with your `confidence`. Its answer is only tested.
+- In a gap, the policy picks a chore whenever one is due, and never one that isn't. Once there may be garbage, a new cycle is due after `collect_after` allocations, or within the margin of the reserve. Within that margin the chore's wait is none, and otherwise it's the predictor's answer. That the chore then starts on that tick is only tested.
+
 ## What's only tested
-- No reachable object is lost or changed, wherever work stops, and all garbage is found in the end. The heap is compared with a graph that frees nothing.
-- An allocation fails only when nothing could be freed.
-- A chore starts on the first tick at which it's likely to fit, and the chores before an arrival are the same whenever it comes.
-- The ticks that each chore takes, the split of a delay into its three parts, and a replay's report.
+- All garbage is found in the end, and an allocation that has to collect comes to an end. Heaps of many shapes are compared with a graph that frees nothing, and so are Collectors that are filled until memory runs out.
+- A chore starts on the first tick at which it's likely to fit, ties go by the kind of work, and `collector.chores` lists what was done. A Collector is compared with a plain schedule that goes one tick at a time.
+- The chores before an arrival are the same whenever it comes.
+- Reading, storing and allocating don't panic when they're used properly, and a Ref to a collected object stays dead after its cell is used again.
+- The split of a delay into its three parts, and a replay's report.
 
 Indexes and Refs are checked at run time, and so is that the heap is changed only between `begin` and `finish`.
