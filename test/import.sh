@@ -1,6 +1,6 @@
 #!/bin/sh
-# Adds the package to a new project, and runs importer.tests there. Some things, such as comparing
-# a record with private fields, compile anywhere in this package and nowhere outside it.
+# Adds the package to a new project, and there runs importer.tests and README.md's example. Some
+# things, such as comparing a record with private fields, compile only inside the package.
 set -eu
 
 package=$PWD
@@ -11,4 +11,6 @@ cd "$project"
 stet new . tool empty
 stet add "$package" local/lull
 sed 's|^import lull|import local/lull|' "$package/test/importer.tests" > src/importer.tests
+sed -n '/^```stet$/,/^```$/p' "$package/README.md" | grep -v '^```' > src/main.stet
 stet test
+stet run | grep '^order [0-9]* waited [0-9]* ticks$'
