@@ -35,6 +35,7 @@ To drive it from your own loop, make a `Collector`, and for each order call `beg
 
 - **The heap** has pages of 64 objects. All objects have the same number of links (`link`, `set_link`) and of Ints (`word`, `set_word`), so chain several for anything larger.
 - **An object is kept** while a root (`root`, `set_root`) leads to it, and until the end of the order that made or unlinked it. Using a `Ref` whose object was collected is a panic, and `is_live` tests for that.
+- **Two Refs are equal** if they're for the same object, and a Ref can be the key of a Map or a Set.
 - **A receipt's `delay()`** is how much later the order finished than it would have if collecting took no time. It's the sum of `overrun` (a chore was yielding), `forced` (its own allocations had to collect) and `inherited` (it was behind a delayed order).
 
 ## When chores run

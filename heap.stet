@@ -25,6 +25,8 @@ pub data Layout {
 // was collected is never mistaken for the one that took its place.
 pub type Ref { cell: u32, serial: Int }
 
+Ref is Equal
+
 // The kinds of work. One unit of marking follows one root or all the links of one object, one unit
 // of sweeping sorts one page into live and dead, and one unit of clearing zeroes one dead object.
 pub type Work = mark | sweep | clear
