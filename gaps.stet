@@ -69,6 +69,8 @@ pub fn Gaps.record(edit self, gap: Ticks) {
 // had room for it. A gap that outlasts them all is expected to go on for as long again as it has
 // outlasted them. With a confidence of 0, everything fits.
 pub fn Gaps.first_fit(self, quiet: Ticks, length: Ticks, confidence: Percent) -> Int {
+  claim result >= quiet
+
   if confidence == 0 { return quiet }
 
   var from = quiet

@@ -67,6 +67,7 @@ pub type Heap {
 }
   claim @pages.size == @layout.pages and @roots.size == @layout.roots
   claim @memory.size == @layout.pages * 64 * (1 + @layout.links + @layout.words)
+  claim 0 <= @allocated_before_cycle <= @allocated
 
 pub fn Layout.capacity(self) -> Size { @pages * objects_per_page }
 
@@ -242,8 +243,10 @@ pub fn Heap.allocated_since_cycle_began(self) -> Int { @allocated - @allocated_b
 // The most units that a piece of this work could take now: all the unswept pages, the dead objects
 // of one page, or for marking, whose size isn't known, `limit`. It's never more than `limit`.
 pub fn Heap.units_ready(self, work: Work, limit: Size) -> Size {
+  proved require @is_sound()
+  claim never panics
   claim result <= limit
-  claim if @is_sound() and limit > 0 { (result > 0) == @has_work(work) }
+  claim if limit > 0 { (result > 0) == @has_work(work) }
 
   match work {
     :mark => if @phase is :marking or (@phase is :resting and @may_have_garbage) {

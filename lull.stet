@@ -97,6 +97,7 @@ pub fn Collector.is_serving(self) -> Bool { @timeline.order is not none }
 // in the gap. It fails, and changes nothing, if that's before the previous order's arrival.
 pub fn Collector.begin(edit self, arrival: Ticks) fails TimeError {
   require not @is_serving()
+  claim never panics
 
   // No work starts once the order is waiting, and each piece is short enough to yield.
   claim before Collector.work(collector, _, _) { collector.timeline.now < arrival }
@@ -152,6 +153,7 @@ pub fn Collector.begin(edit self, arrival: Ticks) fails TimeError {
 // root leads to it.
 pub fn Collector.finish(edit self, service: Ticks) -> Receipt fails TimeError {
   require @is_serving()
+  claim never panics
 
   // The delay is exact: it's measured against an engine that got the same orders and never
   // collects.
@@ -181,6 +183,7 @@ pub fn Collector.finish(edit self, service: Ticks) -> Receipt fails TimeError {
 // being served, and has to be finished.
 pub fn Collector.allocate(edit self) -> Ref fails OutOfMemory {
   require @is_serving()
+  claim never panics except [Heap.allocate]
 
   // Above the reserve, the order never waits for a chore, and always gets its object.
   claim before Heap.work(memory, _, _) { memory.free <= old @settings.reserve }
@@ -271,7 +274,8 @@ pub fn Collector.set_word(edit self, object: Ref, index: Int, value: Int) {
 
 // The simulation knows when the gap ends, but uses that only to say whether the order has come yet.
 fn Collector.use_gap(edit self, arrival: Ticks) {
-  claim @has_yielded(old @now(), arrival)
+  proved require not @is_serving()
+  claim not @is_serving() and @has_yielded(old @now(), arrival)
   claim @heap.only_lost_garbage_since(old @heap)
 
   began = @timeline.last_finish
@@ -287,7 +291,7 @@ fn Collector.use_gap(edit self, arrival: Ticks) {
 
 // Does an optional chore, but drops it at the first look that finds an order waiting.
 fn Collector.try_chore(edit self, plan: Plan, arrival: Ticks) {
-  claim @has_yielded(old @now(), arrival)
+  claim @is_serving() == old @is_serving() and @has_yielded(old @now(), arrival)
   claim @heap.only_lost_garbage_since(old @heap)
 
   (start, free) = (@timeline.now, @heap.free)
@@ -313,9 +317,10 @@ fn Collector.force(edit self, plan: Plan) {
 }
 
 // All of the collector's work is done here, so none of it escapes the clock.
-fn Collector.work(edit self, work: Work, limit: Size) -> Size {
+fn Collector.work(edit self, work: Work, limit: Units) -> Size {
   claim @heap.only_lost_garbage_since(old @heap)
-  claim @heap.has_worked(old @heap, work, result)
+  claim result <= limit and @heap.has_worked(old @heap, work, result)
+  claim @is_serving() == old @is_serving()
   claim @now() == old @now() + result * ticks_per_unit(@settings, work)
 
   units = @heap.work(work, limit)

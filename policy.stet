@@ -51,9 +51,8 @@ pub fn Costs.of(self, work: Work) -> TicksPerUnit {
 // The chore that an allocation has to wait for. There's none above the reserve, or if no work could
 // free anything.
 pub fn forced_chore(settings: Settings, heap: Heap) -> Plan? {
-  claim if heap.is_sound() {
-    (result is none) == (heap.free > settings.reserve or heap.is_settled())
-  }
+  proved require heap.is_sound()
+  claim (result is none) == (heap.free > settings.reserve or heap.is_settled())
 
   if heap.free > settings.reserve { return none }
 
@@ -68,16 +67,15 @@ pub fn forced_chore(settings: Settings, heap: Heap) -> Plan? {
 // The next chore for a gap that has lasted `quiet` ticks, and how long the gap has to have lasted
 // before it starts. It's the chore that can start soonest.
 pub fn optional_chore(settings: Settings, heap: Heap, gaps: Gaps, quiet: Ticks) -> (Plan, Int)? {
+  proved require heap.is_sound()
   spec is_near_reserve = heap.free <= settings.reserve + settings.margin
 
   // It picks a chore whenever one is due, and never one that isn't.
-  claim if heap.is_sound() {
-    match result {
-      some((plan, _)) => is_due(settings, heap, plan.work)
-      none => not is_due(settings, heap, :mark)
-        and not is_due(settings, heap, :sweep)
-        and not is_due(settings, heap, :clear)
-    }
+  claim match result {
+    some((plan, _)) => is_due(settings, heap, plan.work)
+    none => not is_due(settings, heap, :mark)
+      and not is_due(settings, heap, :sweep)
+      and not is_due(settings, heap, :clear)
   }
 
   // Near the reserve it starts at once, and otherwise when it's likely to fit.
