@@ -23,5 +23,5 @@
 - No cycle begins unless the heap has changed since the last one began, so a long silence costs nothing.
 - A dead object counts as free only once it has been cleared. Allocating and storing take no ticks of their own.
 - After `OutOfMemory` the order is still being served, with its earlier changes in place. In a replay, a failure that the handler doesn't catch ends the replay with no report.
-- Time ends at tick 2^62 - 1, and `finish` fails for an order that would go past it.
+- Time ends at tick 2^62 - 1, and `finish` fails for an order that would go past it. So does an allocation that would have to start a chore after it.
 - A Ref belongs to the collector that made it. Using it with another isn't always caught.

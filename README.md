@@ -77,8 +77,8 @@ These hold for all settings, and for every call that returns or fails. An object
 
 **The heap**
 - No reachable object is lost or changed, wherever a chore is dropped. A store changes just the place that it names, and reads back as it was stored. A new object is blank, and is none of the reachable ones.
-- An allocation fails only when every cell of the heap has a reachable object.
-- Marking, sweeping and clearing never panic.
+- An allocation runs out of memory only when every cell of the heap has a reachable object.
+- `begin` and `finish` never panic when they're called in turn, and nor do the chores that an allocation forces.
 
 **Waiting**
 - No chore starts while an order is waiting, unless that order allocates at or below the reserve. Above it, an allocation succeeds and takes no time.

@@ -179,9 +179,9 @@ pub fn Collector.finish(edit self, service: Ticks) -> Receipt fails TimeError {
 }
 
 // Returns an object whose links are none and whose words are 0. At or below the reserve it first
-// does one chore, and with nothing free, as many as it takes. After a failure the order is still
-// being served, and has to be finished.
-pub fn Collector.allocate(edit self) -> Ref fails OutOfMemory {
+// does one chore, and with nothing free, as many as it takes. It fails if one would have to start
+// after the last tick. After a failure the order is still being served.
+pub fn Collector.allocate(edit self) -> Ref fails OutOfMemory | TimeError {
   require @is_serving()
   claim never panics except [Heap.allocate]
 
@@ -193,8 +193,11 @@ pub fn Collector.allocate(edit self) -> Ref fails OutOfMemory {
   claim Heap.work.calls.size == Collector.work.calls.size
 
   // Memory runs out only when no object could be freed.
-  claim if fails { @free() == 0 and @heap.is_full() }
+  claim if fails OutOfMemory { @free() == 0 and @heap.is_full() }
   claim @heap.holds_no_more_than(old @heap, if succeeds { result } else { none })
+
+  // Time runs out only for an order that could never finish.
+  claim if fails TimeError { @now() > ticks.last_tick }
 
   // No reachable object is lost or changed, and the new one is blank and is none of them.
   claim @heap.keeps_all_but(old @heap, :nowhere)
@@ -208,6 +211,7 @@ pub fn Collector.allocate(edit self) -> Ref fails OutOfMemory {
   while policy.forced_chore(@settings, @heap) is some(plan) {
     invariant @heap.only_lost_garbage_since(old @heap)
 
+    if @timeline.now > ticks.last_tick { fail TimeError.past_last_tick }
     @force(plan)
     if @heap.free > 0 { break }
   }

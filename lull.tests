@@ -105,7 +105,6 @@ fn outlast_the_clock() {
 }
 
 test "an order that forces chores far past the last tick fails, and doesn't overflow the clock" {
-  set_time_limit(120s)
   expect outlast_the_clock() fails TimeError.past_last_tick
 }
 
