@@ -87,7 +87,7 @@ These hold for all settings, and for every call that returns or fails. An object
 - The delay on a receipt is exactly the order's finishing tick, less that of an engine that gets the same orders and never collects.
 
 **Predicting**
-- The predictor remembers just the last `window` gaps, each from an order's finish to a later arrival. It's asked about a gap with only the gaps that ended before it, and with your `confidence`. Its answer is only tested.
+- The predictor remembers just the last `window` gaps, each from an order's finish to a later arrival. It's asked about a gap with only the gaps that ended before it, and with your `confidence`. Its answer is the first tick at which the chore is likely to fit, by the rule above and, for a gap that outlasts all the others, the one in NOTES.md.
 - In a gap, the policy picks a chore whenever one is due, and never one that isn't. Once there may be garbage, a new cycle is due after `collect_after` allocations, or within the margin of the reserve. Within that margin the chore's wait is none, and otherwise it's the predictor's answer. That the chore then starts on that tick is only tested.
 
 ## What's only tested

@@ -4,6 +4,8 @@
 // tells a lull from those is how long it has lasted already. So each prediction asks: of the recent
 // gaps that got this far, how many went on long enough for the chore?
 
+part proofs/gaps
+
 import ./ticks { Ticks }
 
 pub type Window = Int where 1 <= it <= 1 << 32
@@ -62,26 +64,56 @@ pub fn Gaps.record(edit self, gap: Ticks) {
   }
 }
 
+// Whether a chore of `length` is likely to fit in a gap that has lasted `quiet` so far.
+//
+// It is if, of the remembered gaps that lasted longer, at least `confidence` percent had room for
+// it. A gap that outlasts them all is expected to go on for as long again as it has outlasted them.
+// With a confidence of 0, everything fits.
+spec fn Gaps.is_likely_to_fit(self, quiet: Int, length: Int, confidence: Int) -> Bool {
+  if confidence == 0 { return true }
+  longer = @lasting(quiet + 1)
+  if longer == 0 { return quiet >= length and @lasting(quiet - length + 1) == 0 }
+  @lasting(quiet + length) * 100 >= longer * confidence
+}
+
+// How many of the remembered gaps lasted at least this long.
+spec fn Gaps.lasting(self, length: Int) -> Int {
+  opaque
+
+  @recent.count(gap => gap >= length)
+}
+
 // Returns how long the present gap has to have lasted before a chore of `length` is likely to fit.
 // That's `quiet`, which is how long it has lasted so far, if the chore is likely to fit at once.
-//
-// It's likely to fit if, of the remembered gaps that lasted longer, at least `confidence` percent
-// had room for it. A gap that outlasts them all is expected to go on for as long again as it has
-// outlasted them. With a confidence of 0, everything fits.
 pub fn Gaps.first_fit(self, quiet: Ticks, length: Ticks, confidence: Percent) -> Int {
-  claim result >= quiet
+  claim result >= quiet and @is_likely_to_fit(result, length, confidence)
+  claim every earlier in quiet..result { not @is_likely_to_fit(earlier, length, confidence) }
+  claim terminates
 
   if confidence == 0 { return quiet }
 
   var from = quiet
   loop {
+    invariant from >= quiet
+    invariant every earlier in quiet..from { not @is_likely_to_fit(earlier, length, confidence) }
+    decreases ticks.last_tick - from
+
     longer = @sorted.size - @count_below(from + 1)
+    proof lasting_by_rank(self)
     if longer == 0 { return max(from, (@sorted.last() else 0) + length) }
     roomy = @sorted.size - @count_below(from + length)
     if roomy * 100 >= longer * confidence { return from }
 
     // Waiting never adds a roomy gap, so nothing fits until few enough are still in the running.
     few_enough = roomy * 100 / confidence
+    prove every later in from..@sorted[@sorted.size - 1 - few_enough] {
+      not @is_likely_to_fit(later, length, confidence)
+    } by {
+      prove @lasting(later + 1) >= few_enough + 1
+      prove @lasting(later + length) <= roomy
+      prove @lasting(later + 1) * confidence >= (few_enough + 1) * confidence
+    }
+
     from = @sorted[@sorted.size - 1 - few_enough]
   }
 }
@@ -89,6 +121,7 @@ pub fn Gaps.first_fit(self, quiet: Ticks, length: Ticks, confidence: Percent) ->
 fn Gaps.count_below(self, length: Int) -> Size {
   claim result <= @sorted.size
   claim every at, gap in @sorted { (gap < length) == (at < result) }
+  claim @lasting(length) == @sorted.size - result by { counts_the_longest(self, length, result) }
 
   @sorted.partition_point(gap => gap < length)
 }
