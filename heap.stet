@@ -69,6 +69,9 @@ pub type Heap {
   claim @memory.size == @layout.pages * 64 * (1 + @layout.links + @layout.words)
   claim 0 <= @allocated_before_cycle <= @allocated
 
+  // Only `work` collects, so nothing can hide from whoever counts its units.
+  claim every pub method except [work] { @has_not_worked(old self) }
+
 pub fn Layout.capacity(self) -> Size { @pages * objects_per_page }
 
 fn Layout.cell_size(self) -> Int { 1 + Int(@links) + Int(@words) }
@@ -475,6 +478,8 @@ fn Heap.note_store(edit self, old_link: Int, new_link: Int) {
       old @untraced
     }
 
+  claim @traced() == (old self).traced()
+
   claim if not @may_have_garbage {
     not old @may_have_garbage
       and (new_link == 0 or @phase is not :marking or @bits(new_link - 1).is_held)
@@ -500,6 +505,7 @@ fn Heap.hold(edit self, cell: u32) {
   }
 
   claim @held == if (old self).bits(cell).is_held { old @held } else { old @held + [cell] }
+  claim @traced() == (old self).traced() by { recount_marks(old @pages, @pages, 0) }
 
   claim if lists_pages(old @pages, @open_pages, @dirty_pages) {
     lists_pages(@pages, @open_pages, @dirty_pages)

@@ -185,6 +185,15 @@ pub spec fn Heap.has_worked(self, before: Heap, work: Work, units: Int) -> Bool 
   }
 }
 
+// Since `before`, the heap has done no marking, sweeping or clearing, and has begun no cycle.
+pub spec fn Heap.has_not_worked(self, before: Heap) -> Bool {
+  (@phase, @next_root, @next_page) == (before.phase, before.next_root, before.next_page)
+    and @next_held <= before.next_held
+    and (@phase is not :marking or @traced() == before.traced())
+    and @dirty_pages == before.dirty_pages
+    and @free <= before.free
+}
+
 pub spec fn Heap.has_work(self, work: Work) -> Bool {
   match work {
     :mark => @phase is :marking or (@phase is :resting and @may_have_garbage)
