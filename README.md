@@ -88,11 +88,12 @@ These hold for all settings, and for every call that returns or fails. An object
 
 **Predicting**
 - The predictor remembers just the last `window` gaps, each from an order's finish to a later arrival. It's asked about a gap with only the gaps that ended before it, and with your `confidence`. Its answer is the first tick at which the chore is likely to fit, by the rule above and, for a gap that outlasts all the others, the one in NOTES.md.
-- In a gap, the policy picks a chore whenever one is due, and never one that isn't. Once there may be garbage, a new cycle is due after `collect_after` allocations, or within the margin of the reserve. Within that margin the chore's wait is none, and otherwise it's the predictor's answer. That the chore then starts on that tick is only tested.
+- In a gap, the policy picks a chore whenever one is due, and never one that isn't. Once there may be garbage, a new cycle is due after `collect_after` allocations, or within the margin of the reserve. Within that margin the chore's wait is none, and otherwise it's the predictor's answer.
+- An optional chore starts on the first tick at which one is due and either free memory is within the margin or the chore is likely to fit. That's so however soon the order then comes, so the collector can't dodge an order that it hasn't seen.
 
 ## What's only tested
 - All garbage is found in the end, and an allocation that has to collect comes to an end. Heaps of many shapes are compared with a graph that frees nothing, and so are Collectors that are filled until memory runs out.
-- A chore starts on the first tick at which it's likely to fit, ties go by the kind of work, and `collector.chores` lists what was done. A Collector is compared with a plain schedule that goes one tick at a time.
+- A chore is planned at the right length and goes on for that long unless it's dropped, ties go by the kind of work, an allocation with something free forces just one chore, and `collector.chores` lists what was done. A Collector is compared with a plain schedule that goes one tick at a time.
 - The chores before an arrival are the same whenever it comes.
 - Reading, storing and allocating don't panic when they're used properly, and a Ref to a collected object stays dead after its cell is used again.
 - The split of a delay into its three parts, and a replay's report.

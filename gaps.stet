@@ -69,7 +69,7 @@ pub fn Gaps.record(edit self, gap: Ticks) {
 // It is if, of the remembered gaps that lasted longer, at least `confidence` percent had room for
 // it. A gap that outlasts them all is expected to go on for as long again as it has outlasted them.
 // With a confidence of 0, everything fits.
-spec fn Gaps.is_likely_to_fit(self, quiet: Int, length: Int, confidence: Int) -> Bool {
+pub spec fn Gaps.is_likely_to_fit(self, quiet: Int, length: Int, confidence: Int) -> Bool {
   if confidence == 0 { return true }
   longer = @lasting(quiet + 1)
   if longer == 0 { return quiet >= length and @lasting(quiet - length + 1) == 0 }

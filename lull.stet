@@ -113,6 +113,14 @@ pub fn Collector.begin(edit self, arrival: Ticks) fails TimeError {
     }
   }
 
+  // Each chore that's waited for is started, and the waiting goes on until the order comes.
+  claim if succeeds
+      and old @timeline.last_arrival is not none
+      and arrival > old @timeline.last_finish {
+    last Collector.wait_for_chore(arrival: arrival) returned none
+      and Collector.try_chore.calls.size == Collector.wait_for_chore.calls.size - 1
+  }
+
   // This gap plays no part in its own predictions, apart from how long it has lasted so far.
   claim before Gaps.first_fit(seen, quiet, _, _) {
     identical(seen, old @gaps) and old @timeline.last_finish + quiet < arrival
@@ -282,15 +290,37 @@ fn Collector.use_gap(edit self, arrival: Ticks) {
   claim not @is_serving() and @has_yielded(old @now(), arrival)
   claim @heap.only_lost_garbage_since(old @heap)
 
-  began = @timeline.last_finish
-  while @timeline.now < arrival {
+  while @wait_for_chore(arrival) is some(plan) {
+    invariant not @is_serving() and @has_yielded(old @now(), arrival)
     invariant @heap.only_lost_garbage_since(old @heap)
 
-    (plan, wait) = policy.optional_chore(@settings, @heap, @gaps, @timeline.now - began) else return
-    if wait >= arrival - began { return }
-    @timeline.idle_until(began + wait)
     @try_chore(plan, arrival)
   }
+}
+
+// Idles until a chore may start, and returns it. It returns none if the order comes first.
+fn Collector.wait_for_chore(edit self, arrival: Ticks) -> Plan? {
+  proved require not @is_serving()
+  claim identical(self, Collector { ..old self, timeline: @timeline }) and not @is_serving()
+
+  // The tick is the first at which the policy allows a chore, however soon the order then comes.
+  claim if result is some(plan) {
+    old @now() <= @now() < arrival
+      and policy.may_start(@settings, @heap, @gaps, plan.work, @now() - @timeline.last_finish)
+  } else {
+    @now() == old @now()
+  }
+
+  claim every tick in old @now()..if result is none { arrival } else { @now() } {
+    policy.none_may_start(@settings, @heap, @gaps, tick - @timeline.last_finish)
+  }
+
+  if @timeline.now >= arrival { return none }
+  began = @timeline.last_finish
+  (plan, wait) = try policy.optional_chore(@settings, @heap, @gaps, @timeline.now - began)
+  if wait >= arrival - began { return none }
+  @timeline.idle_until(began + wait)
+  plan
 }
 
 // Does an optional chore, but drops it at the first look that finds an order waiting.

@@ -90,6 +90,15 @@ pub fn optional_chore(settings: Settings, heap: Heap, gaps: Gaps, quiet: Ticks) 
       }
   }
 
+  // No chore could start any sooner.
+  claim if result is some((plan, wait)) {
+    wait >= quiet
+      and may_start(settings, heap, gaps, plan.work, wait)
+      and every earlier in quiet..wait { none_may_start(settings, heap, gaps, earlier) }
+  } else {
+    every later: Int { none_may_start(settings, heap, gaps, later) }
+  }
+
   is_urgent = heap.free <= settings.reserve + settings.margin
   may_begin_cycle = is_urgent or heap.allocated_since_cycle_began() >= settings.collect_after
 
@@ -116,4 +125,18 @@ spec fn is_due(settings: Settings, heap: Heap, work: Work) -> Bool {
   heap.may_have_garbage
     and (heap.free <= settings.reserve + settings.margin
       or heap.allocated_since_cycle_began() >= settings.collect_after)
+}
+
+// Whether a chore of this kind may start once a gap has lasted `quiet` ticks.
+pub spec fn may_start(settings: Settings, heap: Heap, gaps: Gaps, work: Work, quiet: Int) -> Bool {
+  if not heap.is_sound() or not is_due(settings, heap, work) { return false }
+  if heap.free <= settings.reserve + settings.margin { return true }
+  length = heap.units_ready(work, settings.chore_units) * settings.costs.of(work)
+  gaps.is_likely_to_fit(quiet, length, settings.confidence)
+}
+
+pub spec fn none_may_start(settings: Settings, heap: Heap, gaps: Gaps, quiet: Int) -> Bool {
+  not may_start(settings, heap, gaps, :mark, quiet)
+    and not may_start(settings, heap, gaps, :sweep, quiet)
+    and not may_start(settings, heap, gaps, :clear, quiet)
 }
