@@ -103,6 +103,7 @@ pub fn Collector.begin(edit self, arrival: Ticks) fails TimeError {
   claim before Collector.work(collector, _, _) { collector.timeline.now < arrival }
   claim before Heap.work(_, _, limit) { limit <= old @settings.yield_units }
   claim Heap.work.calls.size == Collector.work.calls.size
+  claim Timeline.spend_on_chore.calls.size == Collector.work.calls.size
 
   // So the order gets the engine soon after it arrives, unless it's behind another order.
   claim if succeeds {
@@ -197,8 +198,9 @@ pub fn Collector.allocate(edit self) -> Ref fails OutOfMemory | TimeError {
   claim before Heap.work(memory, _, _) { memory.free <= old @settings.reserve }
   claim if old @free() > @settings.reserve { succeeds and @now() == old @now() }
 
-  // Whatever work it forces is on the clock.
+  // Whatever work it forces is on the clock, and nothing else is.
   claim Heap.work.calls.size == Collector.work.calls.size
+  claim Timeline.spend_on_chore.calls.size == Collector.work.calls.size
 
   // Memory runs out only when no object could be freed.
   claim if fails OutOfMemory { @free() == 0 and @heap.is_full() }
