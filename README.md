@@ -77,7 +77,7 @@ These hold for all settings, and for every call that returns or fails. An object
 
 **The heap**
 - No reachable object is lost or changed, wherever a chore is dropped. A store changes just the place that it names, and reads back as it was stored. A new object is blank, and is none of the reachable ones.
-- An allocation runs out of memory only when every cell of the heap has a reachable object.
+- An allocation that has to collect comes to an end. It runs out of memory only when every cell of the heap has a reachable object.
 - `begin` and `finish` never panic when they're called in turn, and nor do the chores that an allocation forces.
 
 **Waiting**
@@ -92,7 +92,7 @@ These hold for all settings, and for every call that returns or fails. An object
 - An optional chore starts on the first tick at which one is due and either free memory is within the margin or the chore is likely to fit. That's so however soon the order then comes, so the collector can't dodge an order that it hasn't seen.
 
 ## What's only tested
-- All garbage is found in the end, and an allocation that has to collect comes to an end. Heaps of many shapes are compared with a graph that frees nothing, and so are Collectors that are filled until memory runs out.
+- All garbage is found in the end. Heaps of many shapes are compared with a graph that frees nothing, and so are Collectors that are filled until memory runs out.
 - A chore is planned at the right length and goes on for that long unless it's dropped, ties go by the kind of work, an allocation with something free forces just one chore, and `collector.chores` lists what was done. A Collector is compared with a plain schedule that goes one tick at a time.
 - The chores before an arrival are the same whenever it comes.
 - Reading, storing and allocating don't panic when they're used properly, and a Ref to a collected object stays dead after its cell is used again.

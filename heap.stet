@@ -284,8 +284,12 @@ pub fn Heap.work(edit self, work: Work, limit: Size) -> Size {
     @allocated_since_cycle_began() == (old self).allocated_since_cycle_began()
   }
 
+  // Marking and sweeping can't go on for ever.
+  claim work is :clear or 0 <= @units_left() <= (old self).units_left() - result
+
   // It stops short only if that kind of work has run out.
   claim result == limit or not @has_work(work)
+  claim result > 0 or limit == 0 or not (old self).has_work(work)
 
   if work is :mark and @phase is :resting and @may_have_garbage { @begin_cycle() }
 
@@ -295,6 +299,7 @@ pub fn Heap.work(edit self, work: Work, limit: Size) -> Size {
       invariant @is_sound() and @only_collected_since(old self)
       invariant @has_worked(old self, :mark, done)
       invariant @phase is not :resting or not @may_have_garbage
+      invariant @units_left() <= (old self).units_left() - done
 
       @mark_one()
       done += 1
@@ -302,6 +307,7 @@ pub fn Heap.work(edit self, work: Work, limit: Size) -> Size {
     :sweep => while done < limit and @phase is :sweeping {
       invariant @is_sound() and @only_collected_since(old self)
       invariant @has_worked(old self, :sweep, done)
+      invariant @units_left() <= (old self).units_left() - done
 
       @sweep_one()
       done += 1
@@ -378,7 +384,7 @@ fn Heap.mark_links(edit self, cell: u32) {
 fn Heap.sweep_one(edit self) {
   proved require @is_sound() and @phase is :sweeping
   claim @is_sound()
-  claim @has_worked(old self, :sweep, 1)
+  claim @has_worked(old self, :sweep, 1) and @units_left() < (old self).units_left()
   claim @only_collected_since(old self)
 
   edit page = @pages[@next_page]

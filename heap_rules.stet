@@ -147,6 +147,8 @@ pub spec fn Heap.only_released_since(self, before: Heap) -> Bool {
 spec fn count_marked(pages: [Page]) -> Int {
   opaque
 
+  claim 0 <= result <= pages.size * 64
+
   range_list(0, pages.size * 64).count(cell => bits_at(pages, cell).is_marked)
 }
 
@@ -182,6 +184,17 @@ pub spec fn Heap.has_worked(self, before: Heap, work: Work, units: Int) -> Bool 
       and (@untraced, @next_root, @next_held)
         == (before.untraced, before.next_root, before.next_held)
       and every cell in 0..@cells() { @bits(cell).is_marked == before.bits(cell).is_marked }
+  }
+}
+
+// The most units of marking and sweeping that could be done before the heap next changes.
+pub spec fn Heap.units_left(self) -> Int {
+  cycle = @cells() + @roots.size + @held.size + 1 + @pages.size
+  next_cycle = if @may_have_garbage { cycle } else { 0 }
+  match @phase {
+    :resting => next_cycle
+    :marking => next_cycle + cycle - @marking_progress()
+    :sweeping => next_cycle + @pages.size - @next_page
   }
 }
 

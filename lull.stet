@@ -193,6 +193,7 @@ pub fn Collector.finish(edit self, service: Ticks) -> Receipt fails TimeError {
 pub fn Collector.allocate(edit self) -> Ref fails OutOfMemory | TimeError {
   require @is_serving()
   claim never panics except [Heap.allocate]
+  claim terminates
 
   // Above the reserve, the order never waits for a chore, and always gets its object.
   claim before Heap.work(memory, _, _) { memory.free <= old @settings.reserve }
@@ -220,6 +221,7 @@ pub fn Collector.allocate(edit self) -> Ref fails OutOfMemory | TimeError {
 
   while policy.forced_chore(@settings, @heap) is some(plan) {
     invariant @heap.only_lost_garbage_since(old @heap)
+    decreases @heap.units_left()
 
     if @timeline.now > ticks.last_tick { fail TimeError.past_last_tick }
     @force(plan)
@@ -345,6 +347,8 @@ fn Collector.try_chore(edit self, plan: Plan, arrival: Ticks) {
 }
 
 fn Collector.force(edit self, plan: Plan) {
+  proved require @heap.has_work(plan.work)
+  claim @heap.free > 0 or 0 <= @heap.units_left() < (old @heap).units_left()
   claim @heap.only_lost_garbage_since(old @heap)
 
   (start, free) = (@timeline.now, @heap.free)
@@ -356,6 +360,8 @@ fn Collector.force(edit self, plan: Plan) {
 fn Collector.work(edit self, work: Work, limit: Units) -> Size {
   claim @heap.only_lost_garbage_since(old @heap)
   claim result <= limit and @heap.has_worked(old @heap, work, result)
+  claim result > 0 or not (old @heap).has_work(work)
+  claim work is :clear or 0 <= @heap.units_left() <= (old @heap).units_left() - result
   claim @is_serving() == old @is_serving()
   claim @now() == old @now() + result * ticks_per_unit(@settings, work)
 

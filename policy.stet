@@ -53,6 +53,7 @@ pub fn Costs.of(self, work: Work) -> TicksPerUnit {
 pub fn forced_chore(settings: Settings, heap: Heap) -> Plan? {
   proved require heap.is_sound()
   claim (result is none) == (heap.free > settings.reserve or heap.is_settled())
+  claim if result is some(plan) { heap.has_work(plan.work) }
 
   if heap.free > settings.reserve { return none }
 
