@@ -1,3 +1,4 @@
+import random
 import ./lull { Costs, Layout, OutOfMemory }
 
 data Order { arrival: Ticks, objects: Int }
@@ -12,17 +13,14 @@ const small = Settings {
   yield_units: 2,
 }
 
+fn litter(edit collector: Collector, order: Order) -> Ticks {
+  for _ in 0..order.objects { _ = collector.allocate() }
+  5
+}
+
 fn replay(stream: [(Ticks, Int)]) -> Report {
   orders = stream.map(((arrival, objects)) => Order { arrival, objects })
-  run(
-    small,
-    orders,
-    order => order.arrival,
-    (edit collector, order) => {
-      for _ in 0..order.objects { _ = collector.allocate() }
-      5
-    },
-  )
+  run(small, orders, order => order.arrival, litter)
 }
 
 test "the report names each order that waited, and for how long" {
@@ -45,4 +43,44 @@ test "an empty stream has no waits" {
 test "a replay fails on a stream that's out of order, or that fills the heap" {
   expect replay([(9, 0), (8, 0)]) fails TimeError.out_of_order(8, 9)
   expect replay([(0, 65)]) fails OutOfMemory {}
+}
+
+test "any stream's report has each order that finished late, and each chore" (seed: u32) {
+  var rng = random.new(seed)
+  settings = Settings {
+    ..small,
+    costs: Costs { mark: rng.between(1, 3), sweep: rng.between(1, 3), clear: rng.between(1, 3) },
+    reserve: rng.below(40),
+    margin: rng.below(20),
+  }
+
+  // The stream is made up while a Collector serves it, beside an engine that never collects.
+  var collector = Collector.new(settings), orders = List<Order>(), chores = List<Chore>()
+  var late = List<(Size, Int)>(), arrival = 0, undisturbed = 0
+  for index in 0..100 {
+    arrival += rng.below(30)
+    orders.push(Order { arrival, objects: rng.below(12) })
+    collector.begin(arrival)
+    service = litter(edit collector, orders[index])
+    _ = collector.finish(service)
+    chores.extend(collector.chores)
+    undisturbed = max(undisturbed, arrival) + service
+    if collector.now() != undisturbed { late.push((index, collector.now() - undisturbed)) }
+  }
+
+  report = run(settings, orders, order => order.arrival, litter)
+  expect report.waits.map(wait => (wait.order, wait.receipt.delay())) == late
+  expect report.total_delay() == late.sum(((_, delay)) => delay)
+  expect report.longest_delay() == (late.map(((_, delay)) => delay).max() else 0)
+  for work in Work.all {
+    done = chores.filter(chore => chore.work == work)
+    forced_ticks =
+      done.filter(chore => chore.reason is :forced).sum(chore => chore.end - chore.start)
+    expect report.tally(work) == Tally {
+      chores: done.size,
+      dropped: done.count(chore => chore.was_dropped),
+      optional_ticks: done.sum(chore => chore.end - chore.start) - forced_ticks,
+      forced_ticks,
+    }
+  }
 }
