@@ -114,12 +114,9 @@ pub fn Collector.begin(edit self, arrival: Ticks) fails TimeError {
     }
   }
 
-  // Each chore that's waited for is started, and the waiting goes on until the order comes.
-  claim if succeeds
-      and old @timeline.last_arrival is not none
-      and arrival > old @timeline.last_finish {
-    last Collector.wait_for_chore(arrival: arrival) returned none
-      and Collector.try_chore.calls.size == Collector.wait_for_chore.calls.size - 1
+  // Every gap is offered to the policy.
+  claim if old @timeline.last_arrival is not none and arrival > old @timeline.last_finish {
+    fails or Collector.use_gap(arrival: arrival) called
   }
 
   // This gap plays no part in its own predictions, apart from how long it has lasted so far.
@@ -294,6 +291,16 @@ fn Collector.use_gap(edit self, arrival: Ticks) {
   claim not @is_serving() and @has_yielded(old @now(), arrival)
   claim @heap.only_lost_garbage_since(old @heap)
 
+  // Each chore that's waited for is started at once, and the waiting goes on until the order comes.
+  claim before Collector.try_chore(collector, plan, _) {
+    last Collector.wait_for_chore returned some(plan)
+      and last Timeline.idle_until(time: collector.timeline.now) returned _
+  }
+
+  claim last Collector.wait_for_chore(arrival: arrival) returned none
+  claim Collector.try_chore.calls.size == Collector.wait_for_chore.calls.size - 1
+  claim Timeline.idle_until.calls.size == Collector.try_chore.calls.size
+
   while @wait_for_chore(arrival) is some(plan) {
     invariant not @is_serving() and @has_yielded(old @now(), arrival)
     invariant @heap.only_lost_garbage_since(old @heap)
@@ -329,6 +336,7 @@ fn Collector.wait_for_chore(edit self, arrival: Ticks) -> Plan? {
 
 // Does an optional chore, but drops it at the first look that finds an order waiting.
 fn Collector.try_chore(edit self, plan: Plan, arrival: Ticks) {
+  claim if old @now() < arrival { Heap.work(work: plan.work) called }
   claim @is_serving() == old @is_serving() and @has_yielded(old @now(), arrival)
   claim @heap.only_lost_garbage_since(old @heap)
 
