@@ -34,7 +34,7 @@ fn main() {
 To drive it from your own loop, make a `Collector`, and for each order call `begin(arrival)`, use the heap, and call `finish(service)`. That returns the order's `Receipt`, and `collector.chores` then lists the chores in the gap before it and those that it forced.
 
 - **The heap** has pages of 64 objects. All objects have the same number of links (`link`, `set_link`) and of Ints (`word`, `set_word`), so chain several for anything larger.
-- **An object is kept** while a root (`root`, `set_root`) leads to it, and until the end of the order that made or unlinked it. Using a `Ref` whose object was collected is a panic, and `is_live` tests for that.
+- **An object is kept** while a root (`root`, `set_root`) leads to it, and until the end of the order that made or unlinked it. Using a `Ref` whose object was collected is a panic, and `is_live` tests for that. It doesn't keep the object, which the next `allocate` may collect.
 - **Two Refs are equal** if they're for the same object, and a Ref can be the key of a Map or a Set.
 - **A receipt's `delay()`** is how much later the order finished than it would have if collecting took no time. It's the sum of `overrun` (a chore was yielding), `forced` (its own allocations had to collect) and `inherited` (it was behind a delayed order).
 
@@ -53,9 +53,9 @@ A chore is likely to fit if, of the remembered gaps that lasted longer than this
 | `costs` | `mark` 6, `sweep` 4, `clear` 3 | Ticks for a work unit: tracing one root or object, sweeping one page, or zeroing one object |
 | `reserve`, `margin` | 2,048 each | As above. The reserve has to be smaller than the heap |
 | `collect_after` | 4,096 | Allocations from the start of one cycle until the next is due |
-| `chore_units` | 64 | The most units in a chore |
+| `chore_units` | 64 | The most units in a chore. Marking is always predicted to take this many, so keep it well within a lull |
 | `yield_units` | 8 | The units between an optional chore's looks for an order |
-| `window` | 128 | How many gaps are remembered |
+| `window` | 128 | How many gaps are remembered. The real time for an order can grow in proportion |
 | `confidence` | 90 | With 0, every gap is used, without predicting |
 
 Size the heap for your longest burst. Once a burst reaches the reserve, delays pile up from order to order, and a cycle that spans the burst also has to trace all that was linked during it.
@@ -70,20 +70,20 @@ in every gap              66,854              47       1,471,133
 predicted gaps             4,001           3,670         246,818
 ```
 
-That stream has a burst that's long enough to reach the reserve, which is why waiting for a likely gap has a worse longest delay than using them all. A replay takes about 0.2 µs of real time for each order, including the matching.
+That stream has a burst that's long enough to reach the reserve, which is why waiting for a likely gap has a worse longest delay than using them all. It can be far worse: with `--orders 1000000`, one burst takes the longest delay to 154,214 and the total to 320,955,398, against 47 and 3,695,885 in every gap. A replay takes about 0.2 µs of real time for each order, including the matching.
 
 ## What's proved
 These hold for all settings, and for every call that returns or fails. An object is *reachable* if links lead to it from a root, or from an object that the order being served has made or unlinked. heap_rules.stet has the exact words.
 
 **The heap**
-- No reachable object is lost or changed, wherever a chore is dropped. A store changes just the place that it names, and reads back as it was stored. A new object is blank, and is none of the reachable ones.
+- No reachable object is lost or changed, wherever a chore is dropped. Of the roots and the reachable objects, a store changes just the place that it names, and it reads back as it was stored. A new object is blank, and is none of the reachable ones.
 - An allocation that has to collect comes to an end. It runs out of memory only when every cell of the heap has a reachable object.
 - `begin` and `finish` never panic when they're called in turn, and nor do the chores that an allocation forces.
 
 **Waiting**
-- No chore starts while an order is waiting, unless that order allocates at or below the reserve. Above it, an allocation succeeds and takes no time.
+- No chore starts while an order is waiting, unless the order being served allocates at or below the reserve. Above it, an allocation succeeds and takes no time.
 - An optional chore does at most `yield_units` units between looks for an order. So an order that isn't behind another is taken up sooner than that many units of the slowest kind would take.
-- The count of units is true, and the clock is charged for each at its cost. A unit follows one root or one object, or ends the marking, or sweeps one page, or frees one object. That's measured on the heap's state, so it isn't a limit on real time.
+- The heap does no collecting outside a chore. The count of units is true, and the clock is charged for each at its cost. A unit follows one root or one object, or ends the marking, or sweeps one page, or frees one object. That's measured on the heap's state, so it isn't a limit on real time.
 - The delay on a receipt is exactly the order's finishing tick, less that of an engine that gets the same orders and never collects.
 
 **Predicting**
@@ -97,5 +97,6 @@ These hold for all settings, and for every call that returns or fails. An object
 - The chores before an arrival are the same whenever it comes.
 - Reading, storing and allocating don't panic when they're used properly, and a Ref to a collected object stays dead after its cell is used again.
 - The split of a delay into its three parts, and a replay's report.
+- The example above works in another project, and Refs can be compared there.
 
 Indexes and Refs are checked at run time, and so is that the heap is changed only between `begin` and `finish`.
