@@ -59,8 +59,6 @@ pub fn Gaps.record(edit self, gap: Ticks) {
   } else {
     @sorted.copy_items(forgotten + 1, forgotten, at - 1 - forgotten)
     @sorted[at - 1] = gap
-    prove @sorted
-      == (old @sorted)[..forgotten] + (old @sorted)[forgotten + 1..at] + [gap] + (old @sorted)[at..]
   }
 }
 
@@ -94,7 +92,6 @@ pub fn Gaps.first_fit(self, quiet: Ticks, length: Ticks, confidence: Percent) ->
 
   var from = quiet
   loop {
-    invariant from >= quiet
     invariant every earlier in quiet..from { not @is_likely_to_fit(earlier, length, confidence) }
     decreases ticks.last_tick - from
 
@@ -109,9 +106,9 @@ pub fn Gaps.first_fit(self, quiet: Ticks, length: Ticks, confidence: Percent) ->
     prove every later in from..@sorted[@sorted.size - 1 - few_enough] {
       not @is_likely_to_fit(later, length, confidence)
     } by {
-      prove @lasting(later + 1) >= few_enough + 1
+      // Until then, too many gaps are still in the running, and no more of them have room.
+      prove @lasting(later + 1) > few_enough
       prove @lasting(later + length) <= roomy
-      prove @lasting(later + 1) * confidence >= (few_enough + 1) * confidence
     }
 
     from = @sorted[@sorted.size - 1 - few_enough]

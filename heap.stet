@@ -293,6 +293,7 @@ pub fn Heap.work(edit self, work: Work, limit: Size) -> Size {
 
   if work is :mark and @phase is :resting and @may_have_garbage { @begin_cycle() }
 
+  // The invariants say what each unit keeps: a sound heap, the live objects, and a true count.
   var done = 0
   match work {
     :mark => while done < limit and @phase is :marking {

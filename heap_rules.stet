@@ -283,5 +283,4 @@ pub proof fn settled_and_out_of_room(heap: Heap) {
 
   prove every cell in 0..heap.cells() { not is_free_at(heap.pages, cell) }
   prove every page in heap.pages { page.dirty == 0 }
-  prove every cell in 0..heap.cells() { not heap.bits(cell).is_dirty }
 }

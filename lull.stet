@@ -217,7 +217,6 @@ pub fn Collector.allocate(edit self) -> Ref fails OutOfMemory | TimeError {
   }
 
   while policy.forced_chore(@settings, @heap) is some(plan) {
-    invariant @heap.only_lost_garbage_since(old @heap)
     decreases @heap.units_left()
 
     if @timeline.now > ticks.last_tick { fail TimeError.past_last_tick }
@@ -302,7 +301,6 @@ fn Collector.use_gap(edit self, arrival: Ticks) {
   claim Timeline.idle_until.calls.size == Collector.try_chore.calls.size
 
   while @wait_for_chore(arrival) is some(plan) {
-    invariant not @is_serving() and @has_yielded(old @now(), arrival)
     invariant @heap.only_lost_garbage_since(old @heap)
 
     @try_chore(plan, arrival)

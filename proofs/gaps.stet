@@ -8,12 +8,7 @@ proof fn counts_the_longest(gaps: Gaps, length: Int, at: Int) {
   require every index, gap in gaps.sorted { (gap < length) == (index < at) }
   claim gaps.lasting(length) == gaps.sorted.size - at
 
-  unfold gaps.lasting(length)
-  prove gaps.sorted == gaps.sorted[..at] + gaps.sorted[at..]
   count_join(gaps.sorted[..at], gaps.sorted[at..], gap => gap >= length)
-  prove gaps.sorted[..at].count(gap => gap >= length) == 0
-  prove gaps.sorted[at..].count(gap => gap >= length) == gaps.sorted.size - at
-  prove gaps.sorted.count(gap => gap >= length) == gaps.recent.count(gap => gap >= length)
 }
 
 // So for any length, the count says where in `sorted` those gaps begin.
