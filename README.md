@@ -93,7 +93,7 @@ These hold for all settings, and for every call that returns or fails. An object
 
 ## What's only tested
 - All garbage is found in the end. Heaps of many shapes are compared with a graph that frees nothing, and so are Collectors that are filled until memory runs out.
-- A chore is planned at the right length and goes on for that long unless it's dropped, ties go by the kind of work, an allocation with something free forces just one chore, and `collector.chores` lists what was done. A Collector is compared with a plain schedule that goes one tick at a time.
+- A chore is planned at the right length and goes on until it's done or dropped, ties go by the kind of work, an allocation with something free forces just one chore, and `collector.chores` lists what was done. A Collector is compared with a plain schedule that goes one tick at a time.
 - The chores before an arrival are the same whenever it comes.
 - Reading, storing and allocating don't panic when they're used properly, and a Ref to a collected object stays dead after its cell is used again.
 - The split of a delay into its three parts, and a replay's report.
