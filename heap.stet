@@ -156,6 +156,23 @@ pub fn Heap.set_root(edit self, index: Int, target: Ref?) {
   @note_store(replace(edit @roots[index], link), link)
   prove every cell in 0..@cells() { @is_live_cell(cell) == (old self).is_live_cell(cell) }
   prove @has_no_dangling_link()
+
+  // The cells that were waiting to be traced still are, so marking has finished with no new one.
+  prove every at, cell in old @untraced { @untraced[at] == cell }
+  prove every cell in 0..@cells() {
+    if @bits(cell).is_marked and not (any each in @untraced { each == cell }) {
+      (old self).bits(cell).is_marked and not (any each in old @untraced { each == cell })
+    }
+  }
+
+  prove every other: Int {
+    if (old self).is_marked_link(other) { @is_marked_link(other) }
+  }
+
+  prove if @phase is :marking {
+    every at in 0..@next_root { @is_marked_link(@roots[at]) }
+  }
+
   prove @marking_misses_nothing()
   proof still_reachable(old self, self)
   proof recount(old @pages, @pages, 0)
