@@ -62,6 +62,10 @@ pub type Heap {
   pub readonly allocated: Int = 0,  // How many objects have ever been made.
   allocated_before_cycle: Int = 0,
 
+  // How many objects are known to outlast the latest cycle: those that it has traced, and those
+  // that were made after its marking ended.
+  survivors: Size = 0,
+
   // If this is false, a new cycle would find nothing that the latest one doesn't.
   pub readonly may_have_garbage: Bool = false,
 }
@@ -127,6 +131,7 @@ pub fn Heap.allocate(edit self) -> Ref {
   @hold(cell)
   @free -= 1
   @allocated += 1
+  if @phase is not :marking { @survivors += 1 }
   @memory[@address(cell)] = @allocated
   proof one_slot_changed(old @memory, @memory, @layout, cell, 0, @allocated)
   proof allocated_a_cell(old self, self, cell)
@@ -260,6 +265,24 @@ pub fn Heap.release(edit self) {
 
 pub fn Heap.allocated_since_cycle_began(self) -> Int { @allocated - @allocated_before_cycle }
 
+// The units that it would take to finish any cycle under way, to do one more if one could then
+// begin, and to clear all that's dead. That's exact, except that during marking the further cycle
+// is counted as if every object that isn't free will survive.
+pub fn Heap.work_left(self) -> Int {
+  // A cycle takes these, and then one unit for each object, which it either traces or clears.
+  fixed_units = @roots.size + @held.size + 1 + @pages.size
+  occupied = @layout.capacity() - @free
+
+  (fixed_units_left, surviving) = match @phase {
+    :resting => (0, @survivors)
+    :marking => (fixed_units - @next_root - @next_held, occupied)
+    :sweeping => (@pages.size - @next_page, @survivors)
+  }
+
+  further_cycle = if @may_have_garbage { fixed_units + surviving } else { 0 }
+  fixed_units_left + occupied - @survivors + further_cycle
+}
+
 // The most units that a piece of this work could take now: all the unswept pages, the dead objects
 // of one page, or for marking, whose size isn't known, `limit`. It's never more than `limit`.
 pub fn Heap.units_ready(self, work: Work, limit: Size) -> Size {
@@ -354,6 +377,7 @@ fn Heap.begin_cycle(edit self) {
   @next_root = 0
   @next_held = 0
   @allocated_before_cycle = @allocated
+  @survivors = 0
   @may_have_garbage = false
 }
 
@@ -367,6 +391,7 @@ fn Heap.mark_one(edit self) {
   if @untraced.pop() is some(cell) {
     spec popped = self
     @mark_links(cell)
+    @survivors += 1
     proof traced_a_cell(old self, popped, self, cell)
   } else if @next_root < @roots.size {
     @mark_target(@roots[@next_root])

@@ -2,6 +2,7 @@ import random
 import sim
 import tasks
 import ./plain_graph { Graph }
+import ./plain_schedule { work_left_by_trial }
 
 test "a new object is blank, and keeps what's stored in it" {
   var heap = Heap.new(Layout {})
@@ -96,12 +97,29 @@ test "what was made or unlinked since the last release outlives a whole cycle" {
   expect heap.is_live(unlinked) and heap.is_live(made)
 }
 
+test "the work left is a unit for each root, held object, page and object, and one more" {
+  var heap = Heap.new(Layout { pages: 2, roots: 3 })
+  expect heap.work_left() == 0
+  heap.set_root(0, heap.allocate())
+  _ = heap.allocate()
+  heap.release()
+  _ = heap.allocate()
+  expect heap.work_left() == 3 + 1 + 2 + 3 + 1
+
+  // The held object outlives the cycle, and calls for another only once it's released.
+  heap.settle()
+  expect heap.work_left() == 0
+  heap.release()
+  expect heap.work_left() == 3 + 0 + 2 + 2 + 1
+}
+
 // Takes random steps on a heap and on a graph that frees nothing, with work cut off anywhere.
 fn expect_to_agree_with_a_graph(layout: Layout, edit rng: random.Rng) {
   var heap = Heap.new(layout), plain = Graph.new(layout)
   for _ in 0..500 {
     reachable = plain.reachable()
     plain.expect_same(heap, reachable)
+    expect heap.work_left() == work_left_by_trial(heap)
 
     // Now and then the target is garbage that hasn't been found yet, which brings it back.
     var target = if rng.chance(0.1) { none } else { rng.choice(reachable) }

@@ -90,6 +90,12 @@ pub fn Collector.now(self) -> Int { @timeline.now }
 // How many objects could be allocated with no more collecting.
 pub fn Collector.free(self) -> Size { @heap.free }
 
+// How many work units it would take to finish any cycle under way, to do one more if one could then
+// begin, and to clear all that's dead. An order that's being served counts as if it never finished.
+// It's exact, except that during marking the further cycle is counted as if every object that isn't
+// free will survive. It takes the same time on a heap of any size.
+pub fn Collector.work_left(self) -> Int { @heap.work_left() }
+
 // Whether an order has begun and not yet finished. Only then may the heap be changed.
 pub fn Collector.is_serving(self) -> Bool { @timeline.order is not none }
 

@@ -1,6 +1,6 @@
 import random
 import ./plain_graph { Graph }
-import ./plain_schedule { Schedule }
+import ./plain_schedule { Schedule, work_left_by_trial }
 
 fn one_page(reserve: Size) -> Settings {
   Settings { layout: Layout { pages: 1, roots: 1 }, reserve }
@@ -372,6 +372,7 @@ test "any stream gets the chores that the plain schedule does" (seed: u32) {
       root = rng.below(4)
       collector.set_root(root, collector.allocate())
       plain.heap.set_root(root, plain.allocate())
+      expect collector.work_left() == work_left_by_trial(plain.heap)
     }
 
     service = rng.below(15)

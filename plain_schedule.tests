@@ -22,6 +22,20 @@ pub fn is_likely_to_fit(seen: [Int], quiet: Int, length: Int, confidence: Int) -
   longer.count(gap => gap - quiet >= length) * 100 >= longer.size * confidence
 }
 
+// Does all the work on a copy of the heap, and counts the units.
+pub fn work_left_by_trial(heap: Heap) -> Int {
+  var trial = copy heap, units = 0
+  all = 1 << 40
+  if trial.phase is :marking { units += trial.work(:mark, all) }
+  units += trial.work(:sweep, all) + trial.work(:clear, all)
+
+  // Each object that was just cleared would have cost the further cycle a unit if it had survived.
+  if heap.phase is :marking and trial.may_have_garbage { units += trial.free - heap.free }
+  for work in [Work.mark, :sweep, :clear] { units += trial.work(work, all) }
+  expect Work.all.all(work => trial.units_ready(work, 1) == 0)
+  units
+}
+
 pub fn Schedule.new(settings: Settings) -> Schedule {
   Schedule { settings, heap: Heap.new(settings.layout) }
 }
