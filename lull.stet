@@ -21,6 +21,7 @@ pub type PageCount = heap.PageCount
 pub type Costs = policy.Costs
 pub type TicksPerUnit = policy.TicksPerUnit
 pub type Units = policy.Units
+pub type Pace = policy.Pace
 pub type Window = gaps.Window
 pub type Percent = gaps.Percent
 

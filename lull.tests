@@ -199,6 +199,7 @@ fn any_settings(edit rng: random.Rng) -> Settings {
     yield_units: rng.between(1, 8),
     window: rng.between(1, 20),
     confidence: rng.between(0, 100),
+    pace: if rng.chance(0.4) { 0 } else { rng.between(1, 8) },
   }
 }
 
@@ -263,6 +264,7 @@ test "any stream keeps the rules on waiting, yielding and exact delays" (seed: u
       } else {
         expect chore.start < arrival and chore.end - arrival < settings.yield_units * ticks_per_unit
         expect (chore.reason is :urgent) == (chore.free <= settings.reserve + settings.margin)
+        if chore.reason is :paced { expect settings.pace > 0 }
       }
 
       if chore.was_dropped { expect chore.end >= arrival }

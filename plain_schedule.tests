@@ -44,9 +44,11 @@ pub fn Schedule.begin(edit self, arrival: Int) {
   @chores.clear()
   last_finish = @now
   if @has_served and arrival > last_finish {
+    var is_behind = @is_behind()
     while @now < arrival {
-      if @chore_to_start(@now - last_finish) is some((work, reason)) {
+      if @chore_to_start(@now - last_finish, is_behind) is some((work, reason)) {
         @do_chore(work, reason, arrival)
+        is_behind = @is_behind()
       } else {
         @now += 1
       }
@@ -88,9 +90,16 @@ fn Schedule.ticks_per_unit(self, work: Work) -> Int {
   }
 }
 
-fn Schedule.chore_to_start(self, quiet: Int) -> (Work, Reason)? {
+fn Schedule.is_behind(self) -> Bool {
+  (reserve, margin, pace) = (@settings.reserve, @settings.margin, @settings.pace)
+  if pace == 0 or @heap.free <= reserve + margin { return false }
+  work_left_by_trial(@heap) > pace * (@heap.free - reserve - margin)
+}
+
+fn Schedule.chore_to_start(self, quiet: Int, is_behind: Bool) -> (Work, Reason)? {
   for work in @ready() {
     if @heap.free <= @settings.reserve + @settings.margin { return (work, :urgent) }
+    if is_behind { return (work, :paced) }
     if work is :mark and @heap.phase is :resting {
       if @made_since_cycle_began < @settings.collect_after { continue }
     }

@@ -8,6 +8,9 @@ import ./ticks { Ticks }
 pub type Units = Int where 1 <= it <= 1 << 30
 pub type TicksPerUnit = Int where 1 <= it <= 1 << 30
 
+// Work units for each allocation. Times the size of the largest heap, it still fits in an Int.
+pub type Pace = Int where 0 <= it <= 1 << 30
+
 // How long one work unit of each kind takes.
 pub data Costs {
   mark: TicksPerUnit = 6,   // Following one root, or all the links of one object.
@@ -26,6 +29,7 @@ pub data Settings {
   yield_units: Units = 8,  // An optional chore looks for an order after this many units.
   window: Window = 128,  // How many gaps are remembered.
   confidence: Percent = 90,  // How sure a chore has to be of fitting. With 0, any gap will do.
+  pace: Pace = 0,  // The units that a burst's gaps give for each allocation. 0 turns pacing off.
 } where reserve < layout.capacity(), "the reserve has to be smaller than the heap"
 
 // Why a chore was started. All but a forced one are optional, and yield to an order.
@@ -33,6 +37,7 @@ pub type Reason =
   | predicted  // It was likely to fit in the gap.
   | urgent     // No order was waiting, and free memory was within the margin of the reserve.
   | forced     // An order allocated at or below the reserve.
+  | paced      // No order was waiting, and there was more work left than the pace could make up.
 
 // A chore that's yet to be done. It may turn out to need fewer units.
 pub data Plan { work: Work, reason: Reason, units: Units }
@@ -79,11 +84,13 @@ pub fn optional_chore(settings: Settings, heap: Heap, gaps: Gaps, quiet: Ticks) 
       and not is_due(settings, heap, :clear)
   }
 
-  // Near the reserve it starts at once, and otherwise when it's likely to fit.
+  // Near the reserve or when behind it starts at once, and otherwise when it's likely to fit.
   claim if result is some((plan, wait)) {
     plan.units <= settings.chore_units
       and if is_near_reserve {
         plan.reason is :urgent and wait == quiet
+      } else if is_behind(settings, heap) {
+        plan.reason is :paced and wait == quiet
       } else {
         plan.reason is :predicted
           and wait
@@ -100,15 +107,16 @@ pub fn optional_chore(settings: Settings, heap: Heap, gaps: Gaps, quiet: Ticks) 
     every later: Int { none_may_start(settings, heap, gaps, later) }
   }
 
-  is_urgent = heap.free <= settings.reserve + settings.margin
-  may_begin_cycle = is_urgent or heap.allocated_since_cycle_began() >= settings.collect_after
+  hurry = reason_to_hurry(settings, heap)
+  may_begin_cycle =
+    hurry is not none or heap.allocated_since_cycle_began() >= settings.collect_after
 
   var soonest: (Plan, Int)? = none
   for work in by_preference {
     if work is :mark and heap.phase is :resting and not may_begin_cycle { continue }
     units = heap.units_ready(work, settings.chore_units)
     if units == 0 { continue }
-    if is_urgent { return (Plan { work, reason: :urgent, units }, quiet) }
+    if hurry is some(reason) { return (Plan { work, reason, units }, quiet) }
 
     wait = gaps.first_fit(quiet, units * settings.costs.of(work), settings.confidence)
     if soonest is some((_, shortest)) and shortest <= wait { continue }
@@ -119,19 +127,36 @@ pub fn optional_chore(settings: Settings, heap: Heap, gaps: Gaps, quiet: Ticks) 
   soonest
 }
 
-// Work that's ready is due, but a new cycle waits for enough allocations or for the margin.
+// Why chores can't wait for a gap that they're likely to fit in, or none if they can.
+fn reason_to_hurry(settings: Settings, heap: Heap) -> Reason? {
+  headroom = heap.free - settings.reserve - settings.margin
+  if headroom <= 0 { return :urgent }
+  if settings.pace > 0 and heap.work_left() > settings.pace * headroom { return :paced }
+  none
+}
+
+// At this pace, the allocations from here to the margin wouldn't bring enough gaps for the work.
+spec fn is_behind(settings: Settings, heap: Heap) -> Bool {
+  settings.pace != 0
+    and heap.free > settings.reserve + settings.margin
+    and heap.work_left() > settings.pace * (heap.free - settings.reserve - settings.margin)
+}
+
+// Work that's ready is due, but a new cycle waits for enough allocations, for the margin, or for
+// the collector to fall behind.
 spec fn is_due(settings: Settings, heap: Heap, work: Work) -> Bool {
   if work is not :mark or heap.phase is not :resting { return heap.has_work(work) }
 
   heap.may_have_garbage
     and (heap.free <= settings.reserve + settings.margin
+      or is_behind(settings, heap)
       or heap.allocated_since_cycle_began() >= settings.collect_after)
 }
 
 // Whether a chore of this kind may start once a gap has lasted `quiet` ticks.
 pub spec fn may_start(settings: Settings, heap: Heap, gaps: Gaps, work: Work, quiet: Int) -> Bool {
   if not heap.is_sound() or not is_due(settings, heap, work) { return false }
-  if heap.free <= settings.reserve + settings.margin { return true }
+  if heap.free <= settings.reserve + settings.margin or is_behind(settings, heap) { return true }
   length = heap.units_ready(work, settings.chore_units) * settings.costs.of(work)
   gaps.is_likely_to_fit(quiet, length, settings.confidence)
 }

@@ -11,6 +11,7 @@ pub data Wait { order: Size, receipt: Receipt }
 pub data Tally {
   chores: Size = 0,
   dropped: Size = 0,
+  paced: Size = 0,
   optional_ticks: Int = 0,
   forced_ticks: Int = 0,
 }
@@ -51,8 +52,9 @@ pub fn Report.add(edit self, receipt: Receipt, chores: [Chore]) {
     edit tally = @tallies[Int(chore.work)]
     tally.chores += 1
     if chore.was_dropped { tally.dropped += 1 }
+    if chore.reason is :paced { tally.paced += 1 }
     match chore.reason {
-      :predicted | :urgent => tally.optional_ticks += chore.end - chore.start
+      :predicted | :urgent | :paced => tally.optional_ticks += chore.end - chore.start
       :forced => tally.forced_ticks += chore.end - chore.start
     }
   }

@@ -52,6 +52,7 @@ test "any stream's report has each order that finished late, and each chore" (se
     costs: Costs { mark: rng.between(1, 3), sweep: rng.between(1, 3), clear: rng.between(1, 3) },
     reserve: rng.below(40),
     margin: rng.below(20),
+    pace: rng.below(4),
   }
 
   // The stream is made up while a Collector serves it, beside an engine that never collects.
@@ -79,6 +80,7 @@ test "any stream's report has each order that finished late, and each chore" (se
     expect report.tally(work) == Tally {
       chores: done.size,
       dropped: done.count(chore => chore.was_dropped),
+      paced: done.count(chore => chore.reason is :paced),
       optional_ticks: done.sum(chore => chore.end - chore.start) - forced_ticks,
       forced_ticks,
     }
