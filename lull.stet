@@ -159,7 +159,7 @@ pub fn Collector.begin(edit self, arrival: Ticks) fails TimeError {
     @gaps.record(arrival - @timeline.last_finish)
   }
 
-  @timeline.begin(arrival)
+  @timeline.begin(arrival, @heap.free)
 }
 
 // Ends the order, whose own work took `service` ticks. From here on, an object is kept only if a
@@ -235,6 +235,7 @@ pub fn Collector.allocate(edit self) -> Ref fails OutOfMemory | TimeError {
   if @heap.free == 0 { fail OutOfMemory {} }
   spec collected = @heap
   object = @heap.allocate()
+  @timeline.note_free(@heap.free)
   proof if collected.can_reach(object) { heap.reachable_objects_are_live(collected, object) }
   object
 }

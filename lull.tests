@@ -379,7 +379,9 @@ test "any stream gets the chores that the plain schedule does" (seed: u32) {
 
     service = rng.below(15)
     plain.finish(service)
-    expect collector.finish(service).finished() == plain.now and collector.chores == plain.chores
+    receipt = collector.finish(service)
+    expect receipt.finished() == plain.now and collector.chores == plain.chores
+    expect receipt.lowest_free == plain.free_counts.min()
 
     // Now and then an order arrives on the very tick that the last one finished.
     arrival = if rng.chance(0.1) { plain.now } else { arrival + any_gap(edit rng) }

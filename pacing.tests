@@ -1,7 +1,8 @@
-// Worked cases of pacing, on one page. They use only the public interface.
+// Worked cases of pacing and of seeing what it bought, on one page. They use only the public
+// interface.
 
 import ./lull { Chore, Collector, Layout, Receipt, Settings, Ticks, Work }
-import ./replay { Report, Tally }
+import ./replay { LowPoint, Report, Tally }
 
 const one_page = Settings {
   layout: Layout { pages: 1, links: 1, words: 1, roots: 1 },
@@ -96,4 +97,29 @@ test "the highest pace and the widest margin don't overflow" {
   var collector = after_one_order(made: 24, kept: 5, Settings { ..one_page, margin, pace: 1 << 30 })
   collector.begin(1000)
   expect collector.chores.size == if margin == 0 { 0 } else { 3 }
+}
+
+test "the lowest free memory may be in the middle of an order" {
+  var collector = Collector.new(one_page), report = Report.new()
+  first = serve(edit collector, 0, 60)
+  report.add(first, collector.chores)
+  second = serve(edit collector, 10, 3)
+  report.add(second, collector.chores)
+  expect collector.chores.map(chore => chore.work) == [:mark, :sweep, :clear]
+  expect second.delay() == 196 and collector.free() == 61
+  expect first.lowest_free == 4 and second.lowest_free == 2
+  expect report.lowest_free == LowPoint { order: 1, free: 2 }
+}
+
+test "what a chore frees while it yields is free by the time that the order is taken up" {
+  // Clearing starts at 56 with 16 free, and first looks for an order after 8 objects.
+  var collector = after_one_order(made: 48, kept: 5)
+  receipt = serve(edit collector, 57, 0)
+  expect receipt.overrun == 23 and receipt.lowest_free == 24
+}
+
+test "an order that ran out of memory had none free" {
+  var collector = Collector.new(one_page)
+  expect serve(edit collector, 0, 65) fails lull.OutOfMemory {}
+  expect collector.finish(10).lowest_free == 0
 }

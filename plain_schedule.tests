@@ -13,6 +13,7 @@ pub data Schedule {
   gaps: List<Int> = [],
   made_since_cycle_began: Int = 0,
   chores: List<Chore> = [],
+  free_counts: List<Size> = [],  // At each moment since the latest order was taken up.
 }
 
 pub fn is_likely_to_fit(seen: [Int], quiet: Int, length: Int, confidence: Int) -> Bool {
@@ -58,6 +59,7 @@ pub fn Schedule.begin(edit self, arrival: Int) {
   }
 
   @now = max(@now, arrival)
+  @free_counts = [@heap.free]
 }
 
 pub fn Schedule.allocate(edit self) -> Ref {
@@ -69,7 +71,9 @@ pub fn Schedule.allocate(edit self) -> Ref {
   }
 
   @made_since_cycle_began += 1
-  @heap.allocate()
+  object = @heap.allocate()
+  @free_counts.push(@heap.free)
+  object
 }
 
 pub fn Schedule.finish(edit self, service: Int) {
@@ -124,6 +128,7 @@ fn Schedule.do_chore(edit self, work: Work, reason: Reason, yield_to: Int?) {
     }
 
     expect @heap.work(work, 1) == 1
+    @free_counts.push(@heap.free)
     chore.units += 1
     @now += @ticks_per_unit(work)
   }

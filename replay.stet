@@ -7,6 +7,9 @@ import ./lull { Chore, Collector, Receipt, Settings, Ticks, TimeError, Work }
 // An order that the collector delayed, by its position in the stream.
 pub data Wait { order: Size, receipt: Receipt }
 
+// The fewest objects that were free during any order, and the first order that got that low.
+pub data LowPoint { order: Size, free: Size }
+
 // What the chores of one kind came to.
 pub data Tally {
   chores: Size = 0,
@@ -18,7 +21,8 @@ pub data Tally {
 
 pub type Report {
   pub readonly orders: Size = 0,
-  pub readonly waits: List<Wait> = [],  // In the stream's order.
+  pub readonly waits: List<Wait> = [],         // In the stream's order.
+  pub readonly lowest_free: LowPoint? = none,  // There's none without an order.
   tallies: [Tally; 3] = [Tally {}; 3],
 }
 
@@ -46,6 +50,10 @@ pub fn Report.new() -> Report { Report {} }
 // Counts the next order. Call this after each `finish` if you drive a Collector yourself.
 pub fn Report.add(edit self, receipt: Receipt, chores: [Chore]) {
   if receipt.delay() > 0 { @waits.push(Wait { order: @orders, receipt }) }
+  if @lowest_free is not some(lowest) or receipt.lowest_free < lowest.free {
+    @lowest_free = LowPoint { order: @orders, free: receipt.lowest_free }
+  }
+
   @orders += 1
 
   for chore in chores {

@@ -38,6 +38,12 @@ test "the report names each order that waited, and for how long" {
 test "an empty stream has no waits" {
   report = replay([])
   expect report.orders == 0 and report.total_delay() == 0 and report.longest_delay() == 0
+  expect report.lowest_free is none
+}
+
+test "of the orders that tie for the lowest free memory, the report names the first" {
+  expect replay([(0, 0), (0, 0)]).lowest_free == LowPoint { order: 0, free: 64 }
+  expect replay([(0, 1), (0, 2), (0, 0)]).lowest_free == LowPoint { order: 1, free: 61 }
 }
 
 test "a replay fails on a stream that's out of order, or that fills the heap" {
@@ -57,13 +63,13 @@ test "any stream's report has each order that finished late, and each chore" (se
 
   // The stream is made up while a Collector serves it, beside an engine that never collects.
   var collector = Collector.new(settings), orders = List<Order>(), chores = List<Chore>()
-  var late = List<(Size, Int)>(), arrival = 0, undisturbed = 0
+  var late = List<(Size, Int)>(), arrival = 0, undisturbed = 0, lows = List<Size>()
   for index in 0..100 {
     arrival += rng.below(30)
     orders.push(Order { arrival, objects: rng.below(12) })
     collector.begin(arrival)
     service = litter(edit collector, orders[index])
-    _ = collector.finish(service)
+    lows.push(collector.finish(service).lowest_free)
     chores.extend(collector.chores)
     undisturbed = max(undisturbed, arrival) + service
     if collector.now() != undisturbed { late.push((index, collector.now() - undisturbed)) }
@@ -73,6 +79,9 @@ test "any stream's report has each order that finished late, and each chore" (se
   expect report.waits.map(wait => (wait.order, wait.receipt.delay())) == late
   expect report.total_delay() == late.sum(((_, delay)) => delay)
   expect report.longest_delay() == (late.map(((_, delay)) => delay).max() else 0)
+  expect report.lowest_free is some(lowest)
+    and lows.min() == lowest.free
+    and lows.find(lowest.free) == lowest.order
   for work in Work.all {
     done = chores.filter(chore => chore.work == work)
     forced_ticks =

@@ -5,7 +5,8 @@
 
 import ./ticks { Ticks, last_tick }
 
-// Accounts for every tick from an order's arrival until it was finished.
+// Accounts for every tick from an order's arrival until it was finished, and says how low memory
+// got.
 pub data Receipt {
   arrival: Ticks,
   queued: Int,         // Behind earlier orders, as it would have been with no collector.
@@ -13,6 +14,9 @@ pub data Receipt {
   overrun: Int,        // Waiting for an optional chore to yield.
   forced: Int = 0,     // In chores that its own allocations forced.
   service: Ticks = 0,  // In its own work.
+
+  // The fewest objects that were free, from when it was taken up until it finished.
+  lowest_free: Size,
 }
 
 // How much later the order finished than it would have if collecting took no time.
@@ -79,7 +83,8 @@ pub fn Timeline.spend_on_chore(edit self, ticks: Ticks) {
   if edit @order is some(order) { order.forced += ticks }
 }
 
-pub fn Timeline.begin(edit self, arrival: Ticks) {
+// Takes up an order, with this many objects free.
+pub fn Timeline.begin(edit self, arrival: Ticks, free: Size) {
   require @order is none
 
   undisturbed_start = max(arrival, @undisturbed_finish)
@@ -91,7 +96,13 @@ pub fn Timeline.begin(edit self, arrival: Ticks) {
     queued: undisturbed_start - arrival,
     inherited: turn - undisturbed_start,
     overrun: @now - turn,
+    lowest_free: free,
   }
+}
+
+// Says that the order being served has left this many objects free.
+pub fn Timeline.note_free(edit self, free: Size) {
+  if edit @order is some(order) { order.lowest_free = min(order.lowest_free, free) }
 }
 
 pub fn Timeline.finish(edit self, service: Ticks) -> Receipt {
