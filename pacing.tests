@@ -111,6 +111,17 @@ test "the lowest free memory may be in the middle of an order" {
   expect report.lowest_free == LowPoint { order: 1, free: 2 }
 }
 
+test "a percentile counts the orders that weren't delayed" {
+  var collector = Collector.new(one_page), report = Report.new()
+  for (arrival, made) in [(0, 60), (10, 3)] {
+    receipt = serve(edit collector, arrival, made)
+    report.add(receipt, collector.chores)
+  }
+
+  expect report.delay_percentile(1) == 0 and report.delay_percentile(500_000) == 0
+  expect report.delay_percentile(500_001) == 196 and report.delay_percentile(1_000_000) == 196
+}
+
 test "what a chore frees while it yields is free by the time that the order is taken up" {
   // Clearing starts at 56 with 16 free, and first looks for an order after 8 objects.
   var collector = after_one_order(made: 48, kept: 5)

@@ -4,6 +4,11 @@ pub module
 
 import ./lull { Chore, Collector, Receipt, Settings, Ticks, TimeError, Work }
 
+const million = 1_000_000
+
+// A share of the orders.
+pub type PartsPerMillion = Int where 1 <= it <= million
+
 // An order that the collector delayed, by its position in the stream.
 pub data Wait { order: Size, receipt: Receipt }
 
@@ -74,3 +79,15 @@ pub fn Report.tally(self, work: Work) -> Tally { @tallies[Int(work)] }
 pub fn Report.total_delay(self) -> i128 { @waits.sum(wait => i128(wait.receipt.delay())) }
 
 pub fn Report.longest_delay(self) -> Int { @waits.map(wait => wait.receipt.delay()).max() else 0 }
+
+// The least delay that at least this share of all orders didn't exceed. Those that weren't delayed
+// count, as 0. With no orders it's 0.
+pub fn Report.delay_percentile(self, share: PartsPerMillion) -> Int {
+  within = @orders.mul_div(share, million, :ceiling) else never
+  undelayed = @orders - @waits.size
+  if within <= undelayed { return 0 }
+
+  var delays = @waits.map(wait => wait.receipt.delay())
+  delays.sort()
+  delays[within - undelayed - 1]
+}

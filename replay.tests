@@ -38,12 +38,28 @@ test "the report names each order that waited, and for how long" {
 test "an empty stream has no waits" {
   report = replay([])
   expect report.orders == 0 and report.total_delay() == 0 and report.longest_delay() == 0
-  expect report.lowest_free is none
+  expect report.lowest_free is none and report.delay_percentile(each(1, 500_000, million)) == 0
 }
 
 test "of the orders that tie for the lowest free memory, the report names the first" {
   expect replay([(0, 0), (0, 0)]).lowest_free == LowPoint { order: 0, free: 64 }
   expect replay([(0, 1), (0, 2), (0, 0)]).lowest_free == LowPoint { order: 1, free: 61 }
+}
+
+test "two waits in README.md's 20,000 orders show only above 999,900 parts per million" {
+  arrivals = List.filled_by(20_000, i => i * 100 + i / 50 * 3_000 - i / 500 * 2_700)
+  report = run(
+    Settings {},
+    arrivals,
+    arrival => arrival,
+    (edit heap, _) => {
+      heap.set_root(0, heap.allocate())
+      40
+    },
+  )
+
+  expect report.waits.map(wait => wait.receipt.delay()) == [12, 12]
+  expect report.delay_percentile(999_900) == 0 and report.delay_percentile(999_901) == 12
 }
 
 test "a replay fails on a stream that's out of order, or that fills the heap" {
@@ -82,6 +98,14 @@ test "any stream's report has each order that finished late, and each chore" (se
   expect report.lowest_free is some(lowest)
     and lows.min() == lowest.free
     and lows.find(lowest.free) == lowest.order
+
+  // There are 100 orders, so each is 10,000 parts per million.
+  delays = (List.filled(100 - late.size, 0) + late.map(((_, delay)) => delay)).sorted()
+  for rank, delay in delays {
+    expect report.delay_percentile(rank * 10_000 + 1) == delay
+    expect report.delay_percentile((rank + 1) * 10_000) == delay
+  }
+
   for work in Work.all {
     done = chores.filter(chore => chore.work == work)
     forced_ticks =
