@@ -1,4 +1,4 @@
-// Replays one made-up trading session under three policies, and shows who waited for the collector.
+// Replays one made-up trading session under four policies, and shows who waited for the collector.
 
 import cli
 import lull { Settings, Work }
@@ -35,6 +35,8 @@ fn print_delays(policy: Str, report: Report) {
     report.waits.size.with_commas(),
     report.longest_delay().with_commas(),
     "{report.total_delay()}".with_commas(),
+    report.delay_percentile(999_000).with_commas(),
+    report.lowest_free.map(lowest => lowest.free.with_commas()) else "none",
   ])
 }
 
@@ -68,10 +70,13 @@ fn main() -> u8 {
   predicted = trade(settings, orders)
 
   Console.print("{orders.size.with_commas()} orders. Times are in ticks.\n")
-  print_row("Collecting", ["orders delayed", "longest delay", "total delay"])
+  print_row("Collecting", [
+    "orders delayed", "longest delay", "total delay", "99.9% within", "lowest free",
+  ])
   print_delays("at the reserve", trade(never_due, orders))
   print_delays("in every gap", trade(Settings { ..settings, confidence: 0 }, orders))
   print_delays("predicted gaps", predicted)
+  print_delays("paced", trade(Settings { ..settings, pace: 8 }, orders))
   Console.print("")
   print_chores(predicted)
   Console.print("")
