@@ -181,6 +181,7 @@ pub fn Heap.set_root(edit self, index: Int, target: Ref?) {
   prove @marking_misses_nothing()
   proof still_reachable(old self, self)
   proof recount(old @pages, @pages, 0)
+  proof recount_live(old self, self, 0)
   proof if link != 0 and @graph().starts_at(link - 1) { starts_are_reached(@graph(), link - 1) }
 }
 
@@ -207,6 +208,7 @@ pub fn Heap.set_link(edit self, object: Ref, index: Int, target: Ref?) {
   prove @marking_misses_nothing()
   proof still_reachable(old self, self)
   proof recount(old @pages, @pages, 0)
+  proof recount_live(old self, self, 0)
   proof if link != 0 and @graph().starts_at(link - 1) { starts_are_reached(@graph(), link - 1) }
 }
 
@@ -261,6 +263,8 @@ pub fn Heap.release(edit self) {
   @held.clear()
   @next_held = 0
   proof recount(old @pages, @pages, 0)
+  proof recount_marks(old @pages, @pages, 0)
+  proof recount_live(old self, self, 0)
 }
 
 pub fn Heap.allocated_since_cycle_began(self) -> Int { @allocated - @allocated_before_cycle }
@@ -269,6 +273,8 @@ pub fn Heap.allocated_since_cycle_began(self) -> Int { @allocated - @allocated_b
 // begin, and to clear all that's dead. That's exact, except that during marking the further cycle
 // is counted as if every object that isn't free will survive.
 pub fn Heap.work_left(self) -> Int {
+  claim never panics
+
   // A cycle takes these, and then one unit for each object, which it either traces or clears.
   fixed_units = @roots.size + @held.size + 1 + @pages.size
   occupied = @layout.capacity() - @free
@@ -324,8 +330,8 @@ pub fn Heap.work(edit self, work: Work, limit: Size) -> Size {
     @allocated_since_cycle_began() == (old self).allocated_since_cycle_began()
   }
 
-  // Marking and sweeping can't go on for ever.
-  claim work is :clear or 0 <= @units_left() <= (old self).units_left() - result
+  // Each unit comes off the work left, so work can't go on for ever.
+  claim @work_left() >= 0 and @has_less_work_left(old self, result)
 
   // It stops short only if that kind of work has run out.
   claim result == limit or not @has_work(work)
@@ -340,7 +346,7 @@ pub fn Heap.work(edit self, work: Work, limit: Size) -> Size {
       invariant @is_sound() and @only_collected_since(old self)
       invariant @has_worked(old self, :mark, done)
       invariant @phase is not :resting or not @may_have_garbage
-      invariant @units_left() <= (old self).units_left() - done
+      invariant @has_less_work_left(old self, done)
 
       @mark_one()
       done += 1
@@ -348,7 +354,7 @@ pub fn Heap.work(edit self, work: Work, limit: Size) -> Size {
     :sweep => while done < limit and @phase is :sweeping {
       invariant @is_sound() and @only_collected_since(old self)
       invariant @has_worked(old self, :sweep, done)
-      invariant @units_left() <= (old self).units_left() - done
+      invariant @has_less_work_left(old self, done)
 
       @sweep_one()
       done += 1
@@ -356,6 +362,7 @@ pub fn Heap.work(edit self, work: Work, limit: Size) -> Size {
     :clear => while done < limit and @dirty_pages.last() is some(index) {
       invariant @is_sound() and @only_collected_since(old self)
       invariant @has_worked(old self, :clear, done)
+      invariant @has_less_work_left(old self, done)
 
       @clear_one(index)
       done += 1
@@ -363,14 +370,15 @@ pub fn Heap.work(edit self, work: Work, limit: Size) -> Size {
   }
 
   proof still_reachable(old self, self)
+  proof no_work_left_is_settled(self)
   done
 }
 
 // The last sweep left every mark off, so this takes no work.
 fn Heap.begin_cycle(edit self) {
-  proved require @is_sound() and @phase is :resting
+  proved require @is_sound() and @phase is :resting and @may_have_garbage
   claim @is_sound()
-  claim @has_worked(old self, :mark, 0)
+  claim @has_worked(old self, :mark, 0) and @has_less_work_left(old self, 0)
   claim @only_collected_since(old self)
 
   @phase = :marking
@@ -379,6 +387,7 @@ fn Heap.begin_cycle(edit self) {
   @allocated_before_cycle = @allocated
   @survivors = 0
   @may_have_garbage = false
+  proof none_are_marked(@pages)
 }
 
 // The last unit of a cycle's marking is the one that finds nothing left.
@@ -386,12 +395,13 @@ fn Heap.mark_one(edit self) {
   proved require @is_sound() and @phase is :marking
   claim @is_sound()
   claim @has_worked(old self, :mark, 1) and @phase is not :resting
+  claim @has_less_work_left(old self, 1)
   claim @only_collected_since(old self)
 
   if @untraced.pop() is some(cell) {
+    @survivors += 1
     spec popped = self
     @mark_links(cell)
-    @survivors += 1
     proof traced_a_cell(old self, popped, self, cell)
   } else if @next_root < @roots.size {
     @mark_target(@roots[@next_root])
@@ -404,6 +414,8 @@ fn Heap.mark_one(edit self) {
   } else {
     @phase = :sweeping
     @next_page = 0
+    proof the_marked_survive(self)
+    proof survivors_take_room(old self)
   }
 }
 
@@ -427,7 +439,7 @@ fn Heap.mark_links(edit self, cell: u32) {
 fn Heap.sweep_one(edit self) {
   proved require @is_sound() and @phase is :sweeping
   claim @is_sound()
-  claim @has_worked(old self, :sweep, 1) and @units_left() < (old self).units_left()
+  claim @has_worked(old self, :sweep, 1) and @has_less_work_left(old self, 1)
   claim @only_collected_since(old self)
 
   edit page = @pages[@next_page]
@@ -452,12 +464,13 @@ fn Heap.sweep_one(edit self) {
   prove every cell in 0..@cells() { @is_live_cell(cell) == (old self).is_live_cell(cell) }
   prove @has_clean_cells()
   proof recount(old @pages, @pages, 0)
+  proof recount_live(old self, self, 0)
 }
 
 fn Heap.clear_one(edit self, index: u32) {
   proved require @is_sound() and @dirty_pages.last() == index
   claim @is_sound()
-  claim @has_worked(old self, :clear, 1)
+  claim @has_worked(old self, :clear, 1) and @has_less_work_left(old self, 1)
   claim @only_collected_since(old self)
 
   cell = first_cell(index, @pages[index].dirty)
@@ -485,6 +498,8 @@ fn Heap.clear_one(edit self, index: u32) {
 
   prove not (old self).bits(cell).is_used and not (old self).bits(cell).is_marked
   proof recount(old @pages, @pages, cell)
+  proof recount_live(old self, self, cell)
+  proof recount_marks(old @pages, @pages, 0)
   prove @lists_its_pages()
   prove @has_clean_cells()
   proof still_reachable(old self, self)

@@ -187,14 +187,16 @@ pub spec fn Heap.has_worked(self, before: Heap, work: Work, units: Int) -> Bool 
   }
 }
 
-// The most units of marking and sweeping that could be done before the heap next changes.
-pub spec fn Heap.units_left(self) -> Int {
-  cycle = @cells() + @roots.size + @held.size + 1 + @pages.size
-  next_cycle = if @may_have_garbage { cycle } else { 0 }
-  match @phase {
-    :resting => next_cycle
-    :marking => next_cycle + cycle - @marking_progress()
-    :sweeping => next_cycle + @pages.size - @next_page
+// Only while it's marking, with a further cycle to come, may the work left be overstated.
+spec fn Heap.knows_its_work_left(self) -> Bool { @phase is not :marking or not @may_have_garbage }
+
+// Since `before`, the work left has fallen by at least this many units. If it was known then, it
+// has fallen by exactly that many, and is still known.
+pub spec fn Heap.has_less_work_left(self, before: Heap, units: Int) -> Bool {
+  if before.knows_its_work_left() {
+    @work_left() == before.work_left() - units and @knows_its_work_left()
+  } else {
+    @work_left() <= before.work_left() - units
   }
 }
 
@@ -274,6 +276,16 @@ pub proof fn kept_roots_read_the_same(before: Heap, after: Heap, changed: Place,
   claim after.root(index) == before.root(index)
 
   roots_are_reachable(before, index)
+}
+
+// The work left is 0 just when there's nothing to do. With Heap.work's claim that each unit comes
+// off it, that means that it's never understated.
+pub proof fn no_work_left_is_settled(heap: Heap) {
+  require heap.is_sound()
+  claim heap.work_left() >= 0 and (heap.work_left() == 0) == heap.is_settled()
+
+  survivors_take_room(heap)
+  if heap.phase is :resting { the_rest_are_dirty(heap) }
 }
 
 // With no work ready and nothing free, every object is reachable.

@@ -95,7 +95,12 @@ pub fn Collector.free(self) -> Size { @heap.free }
 // begin, and to clear all that's dead. An order that's being served counts as if it never finished.
 // It's exact, except that during marking the further cycle is counted as if every object that isn't
 // free will survive. It takes the same time on a heap of any size.
-pub fn Collector.work_left(self) -> Int { @heap.work_left() }
+pub fn Collector.work_left(self) -> Int {
+  claim result == @heap.work_left() and result >= 0 and (result == 0) == @heap.is_settled()
+
+  proof heap.no_work_left_is_settled(@heap)
+  @heap.work_left()
+}
 
 // Whether an order has begun and not yet finished. Only then may the heap be changed.
 pub fn Collector.is_serving(self) -> Bool { @timeline.order is not none }
@@ -224,7 +229,7 @@ pub fn Collector.allocate(edit self) -> Ref fails OutOfMemory | TimeError {
   }
 
   while policy.forced_chore(@settings, @heap) is some(plan) {
-    decreases @heap.units_left()
+    decreases @heap.work_left()
 
     if @timeline.now > ticks.last_tick { fail TimeError.past_last_tick }
     @force(plan)
@@ -362,7 +367,7 @@ fn Collector.try_chore(edit self, plan: Plan, arrival: Ticks) {
 
 fn Collector.force(edit self, plan: Plan) {
   proved require @heap.has_work(plan.work)
-  claim @heap.free > 0 or 0 <= @heap.units_left() < (old @heap).units_left()
+  claim 0 <= @heap.work_left() < (old @heap).work_left()
   claim @heap.only_lost_garbage_since(old @heap)
 
   (start, free) = (@timeline.now, @heap.free)
@@ -375,7 +380,7 @@ fn Collector.work(edit self, work: Work, limit: Units) -> Size {
   claim @heap.only_lost_garbage_since(old @heap)
   claim result <= limit and @heap.has_worked(old @heap, work, result)
   claim result > 0 or not (old @heap).has_work(work)
-  claim work is :clear or 0 <= @heap.units_left() <= (old @heap).units_left() - result
+  claim @heap.work_left() >= 0 and @heap.has_less_work_left(old @heap, result)
   claim @is_serving() == old @is_serving()
   claim @now() == old @now() + result * ticks_per_unit(@settings, work)
 

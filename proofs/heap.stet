@@ -54,7 +54,7 @@ proof fn counts_down(pages: [u32]) {
 
 proof fn all_are_free(pages: [Page]) {
   require every page in pages { page.used == 0 and page.dirty == 0 }
-  claim count_free(pages) == pages.size * 64
+  claim count_free(pages) == pages.size * 64 and count_live(pages, pages.size * 64) == 0
 
   prove every cell in 0..pages.size * 64 { is_free_at(pages, cell) }
 }
@@ -93,6 +93,93 @@ proof fn recount_marks(before: [Page], after: [Page], cell: Int) {
     each => bits_at(after, each).is_marked,
     each => bits_at(before, each).is_marked,
   )
+}
+
+// And for the count of live cells.
+proof fn recount_live(before: Heap, after: Heap, cell: Int) {
+  require before.layout == after.layout and 0 <= cell < before.cells()
+  require every other in 0..before.cells() {
+    other == cell or after.is_live_cell(other) == before.is_live_cell(other)
+  }
+
+  claim after.live_cells() - Int(after.is_live_cell(cell))
+    == before.live_cells() - Int(before.is_live_cell(cell))
+
+  count_differs_at(
+    range_list(0, before.cells()),
+    cell,
+    each => is_live_at(after.pages, after.first_unswept(), each),
+    each => is_live_at(before.pages, before.first_unswept(), each),
+  )
+}
+
+proof fn none_are_marked(pages: [Page]) {
+  require every cell in 0..pages.size * 64 { not bits_at(pages, cell).is_marked }
+  claim count_marked(pages) == 0
+}
+
+// Before any page is swept, the live cells are the marked ones.
+proof fn the_marked_survive(heap: Heap) {
+  claim count_live(heap.pages, 0) == count_marked(heap.pages)
+
+  count_same(
+    range_list(0, heap.cells()),
+    each => is_live_at(heap.pages, 0, each),
+    each => bits_at(heap.pages, each).is_marked,
+  )
+}
+
+// No survivor is in a free cell.
+proof fn survivors_take_room(heap: Heap) {
+  require heap.is_sound()
+  claim heap.survivors + heap.free <= heap.cells()
+
+  unswept = if heap.phase is :marking { 0 } else { heap.first_unswept() }
+  the_marked_survive(heap)
+  unfold count_live(heap.pages, unswept)
+  unfold count_free(heap.pages)
+  counts_overlap(
+    range_list(0, heap.cells()),
+    each => is_live_at(heap.pages, unswept, each),
+    each => is_free_at(heap.pages, each),
+  )
+}
+
+// Between cycles, a cell that's neither live nor free is waiting to be cleared.
+proof fn the_rest_are_dirty(heap: Heap) {
+  require heap.is_sound() and heap.phase is :resting
+  claim (heap.survivors + heap.free == heap.cells()) == heap.dirty_pages.is_empty()
+
+  cells = range_list(0, heap.cells())
+  cells_are_counted(heap.pages, heap.cells())
+  unfold count_live(heap.pages, heap.cells())
+  unfold count_free(heap.pages)
+  if heap.dirty_pages.last() is some(index) {
+    prove heap.pages[index].dirty != 0
+    cell = index * 64 + heap.pages[index].dirty.trailing_zeros()
+    prove heap.bits(cell).is_dirty
+    prove cells[cell] == cell
+    count_range(cells, each => bits_at(heap.pages, each).is_dirty)
+  } else {
+    prove every page in heap.pages { page.dirty == 0 }
+    prove every cell in 0..heap.cells() { not heap.bits(cell).is_dirty }
+  }
+}
+
+// Each of the first `cells` cells is just one of live, dirty and free.
+proof fn cells_are_counted(pages: [Page], cells: Int) {
+  require 0 <= cells <= pages.size * 64
+  decreases cells
+  claim range_list(0, cells).count(each => is_live_at(pages, pages.size * 64, each))
+      + range_list(0, cells).count(each => bits_at(pages, each).is_dirty)
+      + range_list(0, cells).count(each => is_free_at(pages, each))
+    == cells
+
+  if cells > 0 {
+    cells_are_counted(pages, cells - 1)
+    prove range_list(0, cells) == range_list(0, cells - 1) + [cells - 1]
+    unfold bits_at(pages, cells - 1)
+  }
 }
 
 proof fn used_a_cell(before: [Page], after: [Page], index: Int, cell: u32, is_marked: Bool) {
@@ -290,7 +377,14 @@ spec fn Heap.only_marked_since(self, before: Heap) -> Bool {
 // Marking keeps the heap sound if it misses nothing, and marks only what's reachable.
 proof fn marked_well(before: Heap, after: Heap) {
   require before.is_sound() and before.phase is :marking
-  require identical(after, Heap { ..before, pages: after.pages, untraced: after.untraced })
+  require identical(after, Heap {
+    ..before,
+    pages: after.pages,
+    untraced: after.untraced,
+    survivors: after.survivors,
+  })
+
+  require after.survivors == after.traced()
   require after.lists_its_pages() and after.marking_misses_nothing()
   require every cell in 0..before.cells() {
     after.bits(cell) == before.bits(cell)
@@ -328,9 +422,10 @@ proof fn traced_a_cell(before: Heap, popped: Heap, after: Heap, cell: u32) {
   require identical(popped, Heap {
     ..before,
     untraced: before.untraced[..before.untraced.size - 1],
+    survivors: popped.survivors,
   })
 
-  require after.only_marked_since(popped)
+  require popped.survivors == before.survivors + 1 and after.only_marked_since(popped)
   require every slot in 1..1 + before.layout.links { after.is_marked_link(after.slot(cell, slot)) }
   require every other in 0..before.cells() {
     after.bits(other) == before.bits(other) or before.graph().links(cell, other)
@@ -363,9 +458,11 @@ proof fn allocated_a_cell(before: Heap, after: Heap, cell: u32) {
     held: after.held,
     free: after.free,
     allocated: after.allocated,
+    survivors: after.survivors,
   })
 
   require after.lists_its_pages() and after.free == before.free - 1
+  require after.survivors == before.survivors + Int(before.phase is not :marking)
   require after.held == if before.bits(cell).is_held { before.held } else { before.held + [cell] }
   require every other in 0..before.cells() {
     after.bits(other)
@@ -406,6 +503,8 @@ proof fn allocated_a_cell(before: Heap, after: Heap, cell: u32) {
   prove after.marking_misses_nothing()
 
   recount(before.pages, after.pages, cell)
+  recount_live(before, after, cell)
+  if before.phase is :marking { recount_marks(before.pages, after.pages, cell) }
   still_reachable(before, after)
   reachable_cells_are_live(before)
   starts_are_reached(after.graph(), cell)

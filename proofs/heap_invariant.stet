@@ -10,6 +10,7 @@ pub spec fn Heap.is_sound(self) -> Bool {
     and @marking_misses_nothing()
     and @free == count_free(@pages)
     and @knows_of_its_garbage()
+    and @survivors == if @phase is :marking { @traced() } else { @live_cells() }
 }
 
 // `open_pages` and `dirty_pages` list just the pages that they should, once each.
@@ -79,6 +80,25 @@ spec fn count_free(pages: [Page]) -> Int {
 
   range_list(0, pages.size * 64).count(cell => is_free_at(pages, cell))
 }
+
+// Of the cells from `unswept` on, only the marked ones are live.
+spec fn count_live(pages: [Page], unswept: Int) -> Int {
+  opaque
+
+  claim 0 <= result <= pages.size * 64
+
+  range_list(0, pages.size * 64).count(cell => is_live_at(pages, unswept, cell))
+}
+
+spec fn is_live_at(pages: [Page], unswept: Int, cell: Int) -> Bool {
+  bits_at(pages, cell).is_used and (bits_at(pages, cell).is_marked or cell < unswept)
+}
+
+spec fn Heap.first_unswept(self) -> Int {
+  if @phase is :sweeping { @next_page * 64 } else { @cells() }
+}
+
+spec fn Heap.live_cells(self) -> Int { count_live(@pages, @first_unswept()) }
 
 // Unless another cycle is called for, all that the latest one keeps is reachable.
 spec fn Heap.knows_of_its_garbage(self) -> Bool {
