@@ -66,6 +66,11 @@ pub type Collector {
   claim @heap.layout == @settings.layout and @gaps.window == @settings.window
   claim every pub method { @settings == old @settings }
 
+  // An order's receipt never overstates how much was free, and only collecting or allocating moves
+  // that.
+  claim if @timeline.order is some(order) { order.lowest_free <= @heap.free }
+  claim every pub method except [begin, allocate] { @free() == old @free() }
+
   // Only an arrival ends a gap.
   claim every pub method except [begin] { identical(@gaps, old @gaps) }
 
@@ -152,6 +157,7 @@ pub fn Collector.begin(edit self, arrival: Ticks) fails TimeError {
   claim @heap.only_lost_garbage_since(old @heap)
 
   claim if succeeds { @is_serving() and @timeline.last_arrival == arrival }
+  claim if succeeds { @lowest_free() == @free() }
   claim fails == (old @timeline.last_arrival is some(previous) and arrival < previous)
   claim if fails { identical(self, old self) }
 
@@ -188,6 +194,7 @@ pub fn Collector.finish(edit self, service: Ticks) -> Receipt fails TimeError {
   }
 
   claim if succeeds { result.delay() >= 0 and result.queued >= 0 }
+  claim if succeeds { result.lowest_free == (old self).lowest_free() }
   claim fails == (old @now() + service > ticks.last_tick)
   claim if succeeds { @heap.only_released_since(old @heap) } else { identical(self, old self) }
 
@@ -216,6 +223,9 @@ pub fn Collector.allocate(edit self) -> Ref fails OutOfMemory | TimeError {
   claim if fails OutOfMemory { @free() == 0 and @heap.is_full() }
   claim @heap.holds_no_more_than(old @heap, if succeeds { result } else { none })
 
+  // Chores only add to what's free, so the low point of this call is at one end of it.
+  claim @lowest_free() == min((old self).lowest_free(), @free())
+
   // Time runs out only for an order that could never finish.
   claim if fails TimeError { @now() > ticks.last_tick }
 
@@ -229,6 +239,7 @@ pub fn Collector.allocate(edit self) -> Ref fails OutOfMemory | TimeError {
   }
 
   while policy.forced_chore(@settings, @heap) is some(plan) {
+    invariant @lowest_free() == (old self).lowest_free()
     decreases @heap.work_left()
 
     if @timeline.now > ticks.last_tick { fail TimeError.past_last_tick }
@@ -368,6 +379,7 @@ fn Collector.try_chore(edit self, plan: Plan, arrival: Ticks) {
 fn Collector.force(edit self, plan: Plan) {
   proved require @heap.has_work(plan.work)
   claim 0 <= @heap.work_left() < (old @heap).work_left()
+  claim if old @is_serving() { @lowest_free() == (old self).lowest_free() }
   claim @heap.only_lost_garbage_since(old @heap)
 
   (start, free) = (@timeline.now, @heap.free)
@@ -381,12 +393,18 @@ fn Collector.work(edit self, work: Work, limit: Units) -> Size {
   claim result <= limit and @heap.has_worked(old @heap, work, result)
   claim result > 0 or not (old @heap).has_work(work)
   claim @heap.work_left() >= 0 and @heap.has_less_work_left(old @heap, result)
-  claim @is_serving() == old @is_serving()
+  claim @is_serving() == old @is_serving() and @free() >= old @free()
+  claim if @is_serving() { @lowest_free() == (old self).lowest_free() }
   claim @now() == old @now() + result * ticks_per_unit(@settings, work)
 
   units = @heap.work(work, limit)
   @timeline.spend_on_chore(units * @settings.costs.of(work))
   units
+}
+
+// What the receipt of the order being served says so far.
+spec fn Collector.lowest_free(self) -> Int {
+  if @timeline.order is some(order) { order.lowest_free } else { @heap.free }
 }
 
 spec fn ticks_per_unit(settings: Settings, work: Work) -> Int {

@@ -2,6 +2,8 @@
 
 pub module
 
+part proofs/replay
+
 import ./lull { Chore, Collector, Receipt, Settings, Ticks, TimeError, Work }
 
 const million = 1_000_000
@@ -30,6 +32,7 @@ pub type Report {
   pub readonly lowest_free: LowPoint? = none,  // There's none without an order.
   tallies: [Tally; 3] = [Tally {}; 3],
 }
+  claim @waits.size <= @orders and every wait in @waits { delay_of(wait) > 0 }
 
 // Serves each order on a new Collector. `serve` does the order's work on the heap, and returns how
 // many ticks that work takes. It mustn't call `begin` or `finish`. If it fails, so does the replay.
@@ -83,11 +86,24 @@ pub fn Report.longest_delay(self) -> Int { @waits.map(wait => wait.receipt.delay
 // The least delay that at least this share of all orders didn't exceed. Those that weren't delayed
 // count, as 0. With no orders it's 0.
 pub fn Report.delay_percentile(self, share: PartsPerMillion) -> Int {
+  claim result >= 0 and @orders_within(result) * million >= @orders * share
+  claim every less in 0..result { @orders_within(less) * million < @orders * share }
+
   within = @orders.mul_div(share, million, :ceiling) else never
   undelayed = @orders - @waits.size
   if within <= undelayed { return 0 }
 
   var delays = @waits.map(wait => wait.receipt.delay())
   delays.sort()
+  proof ranks_the_waits(@waits, delays, within - undelayed - 1)
   delays[within - undelayed - 1]
+}
+
+spec fn delay_of(wait: Wait) -> Int {
+  wait.receipt.inherited + wait.receipt.overrun + wait.receipt.forced
+}
+
+// How many orders had no more than this delay.
+spec fn Report.orders_within(self, delay: Int) -> Int {
+  @orders - @waits.count(wait => delay_of(wait) > delay)
 }
