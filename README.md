@@ -1,6 +1,6 @@
 # lull
 
-A garbage collector that works between bursts of orders. It manages a simulated heap in simulated ticks, and splits marking, sweeping and page clearing into separately timed chores. It learns the lengths of recent gaps, starts the chores that are likely to fit, and drops one when an order arrives. Replaying a stream shows which orders waited for it, and for how long.
+A garbage collector that works between bursts of orders. It manages a simulated heap in simulated ticks, and splits marking, sweeping and page clearing into separately timed chores. It learns the lengths of recent gaps, starts the chores that are likely to fit, and drops one when an order arrives. Given a pace, it also sees when it's falling behind a long burst, and catches up in the short gaps. Replaying a stream shows which orders waited for it, and for how long.
 
 ## Using it
 Add it with `stet add DIR local/lull`. This engine keeps only its latest order, so the others become garbage.
@@ -31,17 +31,22 @@ fn main() {
 }
 ```
 
-To drive it from your own loop, make a `Collector`, and for each order call `begin(arrival)`, use the heap, and call `finish(service)`. That returns the order's `Receipt`, and `collector.chores` then lists the chores in the gap before it and those that it forced.
+To drive it from your own loop, make a `Collector`, and for each order call `begin(arrival)`, use the heap, and call `finish(service)`. That returns the order's `Receipt`, and `collector.chores` then lists the chores in the gap before it and those that it forced. Pass both to `Report.add` to get the report that a replay would give.
 
 - **The heap** has pages of 64 objects. All objects have the same number of links (`link`, `set_link`) and of Ints (`word`, `set_word`), so chain several for anything larger.
 - **An object is kept** while a root (`root`, `set_root`) leads to it, and until the end of the order that made or unlinked it. Using a `Ref` whose object was collected is a panic, and `is_live` tests for that. It doesn't keep the object, which the next `allocate` may collect.
 - **Two Refs are equal** if they're for the same object, and a Ref can be the key of a Map or a Set.
+- **Use a Ref only with the collector that made it.** Another collector may accept it, and a store then changes the wrong object.
 - **A receipt's `delay()`** is how much later the order finished than it would have if collecting took no time. It's the sum of `overrun` (a chore was yielding), `forced` (its own allocations had to collect) and `inherited` (it was behind a delayed order).
+- **A receipt's `lowest_free`** is the fewest objects that were free from when the order was taken up until it finished. A report's `lowest_free` has the lowest of those and the first order that reached it, or is none if there were no orders.
+- **A report's `delay_percentile(share)`** is the least delay that at least that share of all orders didn't exceed, in parts per million. So 999,000 gives the 99.9th percentile. Orders that weren't delayed count, as 0.
+- **A report's `tally(work)`** counts the chores of one kind, how many were `dropped` or `paced`, and their optional and forced ticks.
 
 ## When chores run
 | Free objects | In a gap | While an order waits |
 |-|-|-|
 | More than `reserve + margin` | Chores that are likely to fit | None |
+| The same, but the collector is behind | Any chore, at once | None |
 | Up to `reserve + margin` | Any chore, at once | None |
 | Up to `reserve` | Any chore, at once | One for each allocation, or with nothing free, as many as it takes |
 
@@ -57,23 +62,39 @@ A chore is likely to fit if, of the remembered gaps that lasted longer than this
 | `yield_units` | 8 | The units between an optional chore's looks for an order |
 | `window` | 128 | How many gaps are remembered. The real time for an order can grow in proportion |
 | `confidence` | 90 | With 0, every gap is used, without predicting |
+| `pace` | 0 | The units that you trust a burst's gaps to give for each allocation, up to 2^30. With 0, the collector is never behind |
 
 Size the heap for your longest burst. Once a burst reaches the reserve, delays pile up from order to order, and a cycle that spans the burst also has to trace all that was linked during it.
 
+## Keeping pace with a long burst
+Predicting alone keeps chores out of a burst until free memory is within the margin, and by then a cycle may not finish in time. With a `pace`, the collector is *behind* when free memory is above the margin and
+
+    work left > pace × (free − reserve − margin)
+
+While it's behind, a chore starts at once in any gap, with the reason `paced`, and a new cycle is due whatever `collect_after` is. A paced chore yields like any other. Once the collector has caught up it predicts again, even in the same gap.
+
+`collector.work_left()` gives the work left at any time. It's the units that it would take to finish any cycle under way, to do one further cycle if one could then begin, and to clear all that's dead. An order being served counts as if it never finished. The number is exact, except that during marking the further cycle is counted as if every object that isn't free will survive.
+
+**To choose a pace,** take the idle ticks for each order inside a burst, and divide them by the slowest of the `costs` and by the allocations for each order. The demo's bursts have about 46 idle ticks and 1.3 allocations for each order, and marking costs 6, which suggests 6. Its pace of 8 holds too, since even a short gap gives `yield_units` units, though the next order then waits for them. Check your choice in a replay, where the lowest free memory should stay clear of the reserve. On the demo's million orders:
+- **Too low a pace delays many orders a little,** because chores go into short gaps sooner than they have to. A pace of 1 delays 32,685 orders, against 17,634 at 8, and none by more than 47 ticks.
+- **Too high a pace starts too late.** At 32 a burst reaches the reserve, and the longest delay is 43,403.
+- **No pace helps if the gaps can't hold the work.** A long enough burst then reaches the reserve anyway, so it takes a larger heap or fewer allocations.
+
 ## The demo
-demo/ is a matching engine with its order book on this heap. `stet build demo/main.stet -o tmp/demo && tmp/demo` replays one stream under three policies, and then lists the chores and the longest waits. It takes `--orders N` and `--seed N`.
+demo/ is a matching engine with its order book on this heap. `stet build demo/main.stet -o tmp/demo && tmp/demo` replays one stream under four policies, and then lists the chores and the longest waits of "predicted gaps". "paced" is the same with a pace of 8. It takes `--orders N` and `--seed N`.
 
 ```
-Collecting        orders delayed   longest delay     total delay
-at the reserve            10,193          66,098     139,527,684
-in every gap              66,854              47       1,471,133
-predicted gaps             4,001           3,670         246,818
+Collecting        orders delayed   longest delay     total delay    99.9% within     lowest free
+at the reserve            10,193          66,098     139,527,684          56,610           1,862
+in every gap              66,854              47       1,471,133              47          47,585
+predicted gaps             4,001           3,670         246,818              40           2,036
+paced                      4,489              47          80,634              39           8,834
 ```
 
-That stream has a burst that's long enough to reach the reserve, which is why waiting for a likely gap has a worse longest delay than using them all. It can be far worse: with `--orders 1000000`, one burst takes the longest delay to 154,214 and the total to 320,955,398, against 47 and 3,695,885 in every gap. A replay takes about 0.2 µs of real time for each order, including the matching.
+That stream has a burst that's long enough to reach the reserve, which is why waiting for a likely gap has a worse longest delay than using them all. It can be far worse: with `--orders 1000000`, one burst takes the longest delay to 154,214 and the total to 320,955,398, against 47 and 3,695,885 in every gap, and 47 and 340,210 when paced. A replay takes about 0.2 µs of real time for each order, including the matching.
 
 ## What's proved
-These hold for all settings, and for every call that returns or fails. An object is *reachable* if links lead to it from a root, or from an object that the order being served has made or unlinked. heap_rules.stet has the exact words.
+These hold for all settings, at any pace, and for every call that returns or fails. An object is *reachable* if links lead to it from a root, or from an object that the order being served has made or unlinked. heap_rules.stet has the exact words.
 
 **The heap**
 - No reachable object is lost or changed, wherever a chore is dropped. Of the roots and the reachable objects, a store changes just the place that it names, and it reads back as it was stored. A new object is blank, and is none of the reachable ones.
@@ -86,17 +107,24 @@ These hold for all settings, and for every call that returns or fails. An object
 - The heap does no collecting outside a chore. The count of units is true, and the clock is charged for each at its cost. A unit follows one root or one object, or ends the marking, or sweeps one page, or frees one object. That's measured on the heap's state, so it isn't a limit on real time.
 - The delay on a receipt is exactly the order's finishing tick, less that of an engine that gets the same orders and never collects.
 
-**Predicting**
+**The work left, and reports**
+- The work left is never understated. It's 0 just when there's nothing to do, and each unit of work takes at least one off it. Except during marking with a further cycle to come, each takes exactly one off, so it's exact.
+- A receipt's lowest free memory is the least of what was free when the order was taken up and after each of its allocations. Nothing else lowers what's free.
+- A percentile is the least delay that at least that share of a report's orders didn't exceed, going by the waits that the report lists. Listing them is only tested.
+
+**Predicting and pacing**
 - The predictor remembers just the last `window` gaps, each from an order's finish to a later arrival. It's asked about a gap with only the gaps that ended before it, and with your `confidence`. Its answer is the first tick at which the chore is likely to fit, by the rule above and, for a gap that outlasts all the others, the one in NOTES.md.
-- In a gap, the policy picks a chore whenever one is due, and never one that isn't. Once there may be garbage, a new cycle is due after `collect_after` allocations, or within the margin of the reserve. Within that margin the chore's wait is none, and otherwise it's the predictor's answer.
-- An optional chore starts on the first tick at which one is due and either free memory is within the margin or the chore is likely to fit. That's so however soon the order then comes, so the collector can't dodge an order that it hasn't seen.
+- In a gap, the policy picks a chore whenever one is due, and never one that isn't. Once there may be garbage, a new cycle is due after `collect_after` allocations, within the margin of the reserve, or when the collector is behind. Within that margin the chore is `urgent`, and when behind it's `paced`, and either way its wait is none. Otherwise it's the predictor's answer. With a pace of 0 the collector is never behind.
+- An optional chore starts on the first tick at which one is due and free memory is within the margin, the collector is behind, or the chore is likely to fit. That's so however soon the order then comes, so the collector can't dodge an order that it hasn't seen.
 
 ## What's only tested
 - All garbage is found in the end. Heaps of many shapes are compared with a graph that frees nothing, and so are Collectors that are filled until memory runs out.
 - A chore is planned at the right length and goes on until it's done or dropped, ties go by the kind of work, an allocation with something free forces just one chore, and `collector.chores` lists what was done. A Collector is compared with a plain schedule that goes one tick at a time.
+- How much the work left counts for the further cycle during marking. It's compared with doing all the work on a copy of the heap.
 - The chores before an arrival are the same whenever it comes.
 - Reading, storing and allocating don't panic when they're used properly, and a Ref to a collected object stays dead after its cell is used again.
-- The split of a delay into its three parts, and a replay's report.
+- The split of a delay into its three parts, and the rest of a replay's report, including its lowest free memory.
+- The demo's figures, by default and with a million orders.
 - The example above works in another project, and Refs can be compared there.
 
 Indexes and Refs are checked at run time, and so is that the heap is changed only between `begin` and `finish`.
