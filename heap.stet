@@ -127,7 +127,6 @@ pub fn Heap.allocate(edit self) -> Ref {
   if is_unswept { page.marked |= bit_of(cell) }
   if page.free_cells() == 0 { @open_pages.pop() }
   proof used_a_cell(old @pages, @pages, index, cell, is_unswept)
-  prove lists_pages(@pages, @open_pages, @dirty_pages)
   @hold(cell)
   @free -= 1
   @allocated += 1
@@ -160,7 +159,6 @@ pub fn Heap.set_root(edit self, index: Int, target: Ref?) {
   link = @encode(target)
   @note_store(replace(edit @roots[index], link), link)
   prove every cell in 0..@cells() { @is_live_cell(cell) == (old self).is_live_cell(cell) }
-  prove @has_no_dangling_link()
 
   // The cells that were waiting to be traced still are, so marking has finished with no new one.
   prove every at, cell in old @untraced { @untraced[at] == cell }
@@ -202,8 +200,6 @@ pub fn Heap.set_link(edit self, object: Ref, index: Int, target: Ref?) {
   prove @memory[address] == @slot(object.cell, 1 + index)
   @note_store(replace(edit @memory[address], link), link)
   proof one_slot_changed(old @memory, @memory, @layout, object.cell, 1 + index, link)
-  prove every cell in 0..@cells() { @is_live_cell(cell) == (old self).is_live_cell(cell) }
-  prove @has_clean_cells()
   prove @has_no_dangling_link()
   prove @marking_misses_nothing()
   proof still_reachable(old self, self)

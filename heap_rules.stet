@@ -294,5 +294,4 @@ pub proof fn settled_and_out_of_room(heap: Heap) {
   claim heap.is_full()
 
   prove every cell in 0..heap.cells() { not is_free_at(heap.pages, cell) }
-  prove every page in heap.pages { page.dirty == 0 }
 }

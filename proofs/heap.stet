@@ -136,8 +136,6 @@ proof fn survivors_take_room(heap: Heap) {
 
   unswept = if heap.phase is :marking { 0 } else { heap.first_unswept() }
   the_marked_survive(heap)
-  unfold count_live(heap.pages, unswept)
-  unfold count_free(heap.pages)
   counts_overlap(
     range_list(0, heap.cells()),
     each => is_live_at(heap.pages, unswept, each),

@@ -20,6 +20,4 @@ proof fn counts_the_longer(waits: [Wait], delays: [Int], at: Int, limit: Int) {
   require is_permutation(delays, waits.map(wait => delay_of(wait))) and 0 <= at <= delays.size
   claim waits.count(wait => delay_of(wait) > limit)
     == delays[..at].count(delay => delay > limit) + delays[at..].count(delay => delay > limit)
-
-  count_join(delays[..at], delays[at..], delay => delay > limit)
 }
