@@ -343,6 +343,7 @@ pub fn Heap.work(edit self, work: Work, limit: Size) -> Size {
       invariant @has_worked(old self, :mark, done)
       invariant @phase is not :resting or not @may_have_garbage
       invariant @has_less_work_left(old self, done)
+      invariant done > 0 or @has_work(work) == (old self).has_work(work)
 
       @mark_one()
       done += 1
@@ -351,6 +352,7 @@ pub fn Heap.work(edit self, work: Work, limit: Size) -> Size {
       invariant @is_sound() and @only_collected_since(old self)
       invariant @has_worked(old self, :sweep, done)
       invariant @has_less_work_left(old self, done)
+      invariant done > 0 or @has_work(work) == (old self).has_work(work)
 
       @sweep_one()
       done += 1
@@ -359,6 +361,7 @@ pub fn Heap.work(edit self, work: Work, limit: Size) -> Size {
       invariant @is_sound() and @only_collected_since(old self)
       invariant @has_worked(old self, :clear, done)
       invariant @has_less_work_left(old self, done)
+      invariant done > 0 or @has_work(work) == (old self).has_work(work)
 
       @clear_one(index)
       done += 1
