@@ -66,8 +66,7 @@ pub type Collector {
   claim @heap.layout == @settings.layout and @gaps.window == @settings.window
   claim every pub method { @settings == old @settings }
 
-  // An order's receipt never overstates how much was free, and only collecting or allocating moves
-  // that.
+  // A receipt misses no low point, since only collecting or allocating changes what's free.
   claim if @timeline.order is some(order) { order.lowest_free <= @heap.free }
   claim every pub method except [begin, allocate] { @free() == old @free() }
 
@@ -239,7 +238,7 @@ pub fn Collector.allocate(edit self) -> Ref fails OutOfMemory | TimeError {
   }
 
   while policy.forced_chore(@settings, @heap) is some(plan) {
-    invariant @lowest_free() == (old self).lowest_free()
+    invariant @is_serving() and @lowest_free() == (old self).lowest_free()
     decreases @heap.work_left()
 
     if @timeline.now > ticks.last_tick { fail TimeError.past_last_tick }
@@ -247,6 +246,8 @@ pub fn Collector.allocate(edit self) -> Ref fails OutOfMemory | TimeError {
     if @heap.free > 0 { break }
   }
 
+  // Whatever was forced has left the receipt's low point alone.
+  prove @is_serving() and @lowest_free() == (old self).lowest_free() <= @free()
   proof if @heap.free == 0 { heap.settled_and_out_of_room(@heap) }
   if @heap.free == 0 { fail OutOfMemory {} }
   spec collected = @heap
