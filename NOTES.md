@@ -1,10 +1,10 @@
 # Notes
 
 ## Open questions about the spec
-None.
+- **Should `forced_limit` give way when nothing is free?** The ticket spares every allocation once the limit is reached, but with nothing free there's no object to take, and failing would break rule 6. So that allocation still forces as many chores as it takes to free one, whatever the limit. The other choice is a new failure that says "over the limit", which would bound the wait but refuse the order.
 
 ## Rules that must always hold
-These hold at any pace.
+These hold at any pace, and with any `forced_limit`.
 
 1. An object that I can still reach is never lost or changed, wherever a chore is dropped.
 2. Above the reserve, no chore starts while my order is waiting.
@@ -13,9 +13,12 @@ These hold at any pace.
 5. The delay reported for my order is exact, to the tick.
 6. I'm told that memory has run out only when no object can be freed.
 7. The work left is never understated. With no more orders, that many units leave the collector with nothing to do.
+8. With no `forced_limit`, no allocation is spared, so the setting changes no chore or delay.
+9. The work that my order is spared is only put off. The work left still counts it.
 
 ## Other rules that a user would notice
 - Within a margin above the reserve, chores start in any gap, whatever the prediction, and still yield. Only at or below the reserve does a chore hold an order up on purpose.
+- Once an order's own forced chores have taken `forced_limit` ticks or more, its allocations are spared theirs while anything is free. A chore that begins under the limit isn't shortened. Each order starts from 0, and waiting for a chore to yield or behind earlier orders doesn't count.
 - An order's delay includes waiting behind an earlier order that the collector delayed, and leaves out queueing that the burst would have caused anyway.
 - The work left is the units that it would take to finish any cycle under way, to do one further cycle if one could then begin, and to clear all that's dead. It's exact, except that during marking the further cycle is counted as if every object that isn't free will survive. An order being served counts as if it never finished.
 - With a `pace` above 0, the collector is behind when free memory is above the margin and the work left is more than `pace × (free − reserve − margin)`. That's judged before each chore. While it's behind, a `paced` chore starts at once in any gap, and a new cycle is due whatever `collect_after` is.
