@@ -203,8 +203,9 @@ pub fn Collector.finish(edit self, service: Ticks) -> Receipt fails TimeError {
 }
 
 // Returns an object whose links are none and whose words are 0. At or below the reserve it first
-// does one chore, and with nothing free, as many as it takes. It fails if one would have to start
-// after the last tick. After a failure the order is still being served.
+// does one chore, unless the order has reached its `forced_limit`. With nothing free it does as
+// many as it takes, whatever the limit. It fails if one would have to start after the last tick.
+// After a failure the order is still being served.
 pub fn Collector.allocate(edit self) -> Ref fails OutOfMemory | TimeError {
   require @is_serving()
   claim never panics except [Heap.allocate]
@@ -237,7 +238,7 @@ pub fn Collector.allocate(edit self) -> Ref fails OutOfMemory | TimeError {
       and every index in 0..@heap.layout.words { @word(result, index) == 0 }
   }
 
-  while policy.forced_chore(@settings, @heap) is some(plan) {
+  while policy.forced_chore(@settings, @heap, @timeline.forced_ticks()) is some(plan) {
     invariant @is_serving() and @lowest_free() == (old self).lowest_free()
     decreases @heap.work_left()
 

@@ -42,7 +42,8 @@ test "with nothing free, an allocation waits for a whole cycle" {
 }
 
 test "memory runs out only when every object is in use, and comes back when they aren't" {
-  var collector = Collector.new(one_page(reserve: each(0, 8, 63)))
+  forced_limit: Ticks? = each(none, 0, 13)
+  var collector = Collector.new(Settings { ..one_page(reserve: each(0, 8, 63)), forced_limit })
   for _ in 0..63 {
     collector.begin(0)
     _ = collector.allocate()
@@ -200,6 +201,7 @@ fn any_settings(edit rng: random.Rng) -> Settings {
     window: rng.between(1, 20),
     confidence: rng.between(0, 100),
     pace: if rng.chance(0.4) { 0 } else { rng.between(1, 8) },
+    forced_limit: if rng.chance(0.4) { none } else { rng.below(1 << rng.below(10)) },
   }
 }
 

@@ -63,7 +63,7 @@ pub fn Schedule.begin(edit self, arrival: Int) {
 }
 
 pub fn Schedule.allocate(edit self) -> Ref {
-  if @heap.free <= @settings.reserve {
+  if @heap.free == 0 or (@heap.free <= @settings.reserve and not @has_reached_limit()) {
     while @ready().first() is some(work) {
       @do_chore(work, :forced, none)
       if @heap.free > 0 { break }
@@ -80,6 +80,11 @@ pub fn Schedule.finish(edit self, service: Int) {
   @now += service
   @has_served = true
   @heap.release()
+}
+
+fn Schedule.has_reached_limit(self) -> Bool {
+  limit = @settings.forced_limit else return false
+  @chores.filter(chore => chore.reason is :forced).sum(chore => chore.end - chore.start) >= limit
 }
 
 fn Schedule.ready(self) -> List<Work> {

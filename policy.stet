@@ -30,6 +30,7 @@ pub data Settings {
   window: Window = 128,  // How many gaps are remembered.
   confidence: Percent = 90,  // How sure a chore has to be of fitting. With 0, any gap will do.
   pace: Pace = 0,  // The units that a burst's gaps give for each allocation. 0 turns pacing off.
+  forced_limit: Ticks? = none,  // After this long in forced chores, an order is spared any more.
 } where reserve < layout.capacity(), "the reserve has to be smaller than the heap"
 
 // Why a chore was started. All but a forced one are optional, and yield to an order.
@@ -53,14 +54,18 @@ pub fn Costs.of(self, work: Work) -> TicksPerUnit {
   }
 }
 
-// The chore that an allocation has to wait for. There's none above the reserve, or if no work could
-// free anything.
-pub fn forced_chore(settings: Settings, heap: Heap) -> Plan? {
+// The chore that an allocation has to wait for, when its order has `spent` ticks in forced chores.
+// There's none above the reserve, if the order is spared, or if no work could free anything.
+pub fn forced_chore(settings: Settings, heap: Heap, spent: Int) -> Plan? {
   proved require heap.is_sound()
-  claim (result is none) == (heap.free > settings.reserve or heap.is_settled())
+  claim (result is none)
+    == (heap.free > settings.reserve or is_spared(settings, heap, spent) or heap.is_settled())
   claim if result is some(plan) { heap.has_work(plan.work) }
 
   if heap.free > settings.reserve { return none }
+
+  // With nothing free the limit gives way, or memory would run out while there was garbage.
+  if settings.forced_limit is some(limit) and spent >= limit and heap.free > 0 { return none }
 
   for work in by_preference {
     units = heap.units_ready(work, settings.chore_units)
@@ -133,6 +138,12 @@ fn reason_to_hurry(settings: Settings, heap: Heap) -> Reason? {
   if headroom <= 0 { return :urgent }
   if settings.pace > 0 and heap.work_left() > settings.pace * headroom { return :paced }
   none
+}
+
+// The order has reached its limit, and there's an object for it to take.
+pub spec fn is_spared(settings: Settings, heap: Heap, spent: Int) -> Bool {
+  limit = settings.forced_limit else return false
+  limit <= spent and heap.free != 0
 }
 
 // At this pace, the allocations from here to the margin wouldn't bring enough gaps for the work.

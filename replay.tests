@@ -75,6 +75,7 @@ test "any stream's report has each order that finished late, and each chore" (se
     reserve: rng.below(40),
     margin: rng.below(20),
     pace: rng.below(4),
+    forced_limit: if rng.chance(0.5) { none } else { rng.below(40) },
   }
 
   // The stream is made up while a Collector serves it, beside an engine that never collects.

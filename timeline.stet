@@ -83,6 +83,12 @@ pub fn Timeline.spend_on_chore(edit self, ticks: Ticks) {
   if edit @order is some(order) { order.forced += ticks }
 }
 
+// The ticks that the order being served has spent in forced chores so far.
+pub fn Timeline.forced_ticks(self) -> Int {
+  order = @order else panic("no order is being served")
+  order.forced
+}
+
 // Takes up an order, with this many objects free.
 pub fn Timeline.begin(edit self, arrival: Ticks, free: Size) {
   require @order is none
