@@ -157,6 +157,9 @@ pub fn Collector.begin(edit self, arrival: Ticks) fails TimeError {
 
   claim if succeeds { @is_serving() and @timeline.last_arrival == arrival }
   claim if succeeds { @lowest_free() == @free() }
+
+  // Each order starts again from 0, whatever it has waited for so far.
+  claim if succeeds { @timeline.forced_ticks() == 0 }
   claim fails == (old @timeline.last_arrival is some(previous) and arrival < previous)
   claim if fails { identical(self, old self) }
 
@@ -215,6 +218,26 @@ pub fn Collector.allocate(edit self) -> Ref fails OutOfMemory | TimeError {
   claim before Heap.work(memory, _, _) { memory.free <= old @settings.reserve }
   claim if old @free() > @settings.reserve { succeeds and @now() == old @now() }
 
+  // Nor does it once it has reached its limit, while anything is free. The work is only put off.
+  spec spent = old @timeline.forced_ticks()
+  spec is_spared = policy.is_spared(old @settings, old @heap, spent)
+  claim if is_spared { succeeds and @now() == old @now() and Heap.work never called }
+  claim if is_spared {
+    @free() == old @free() - 1 and @heap.work_left() >= (old @heap).work_left()
+  }
+
+  // Under the limit, or with none, it's never let off a chore.
+  claim if old @free() <= @settings.reserve and not is_spared and not (old @heap).is_settled() {
+    fails TimeError or @now() > old @now()
+  }
+
+  // Just those ticks count toward the limit. While anything is free, an order goes past it by less
+  // than one chore.
+  claim @timeline.forced_ticks() == spent + @now() - old @now()
+  claim if @settings.forced_limit is some(limit) and old @free() > 0 {
+    @timeline.forced_ticks() <= max(spent, limit - 1 + longest_chore(@settings))
+  }
+
   // Whatever work it forces is on the clock, and nothing else is.
   claim Heap.work.calls.size == Collector.work.calls.size
   claim Timeline.spend_on_chore.calls.size == Collector.work.calls.size
@@ -240,6 +263,12 @@ pub fn Collector.allocate(edit self) -> Ref fails OutOfMemory | TimeError {
 
   while policy.forced_chore(@settings, @heap, @timeline.forced_ticks()) is some(plan) {
     invariant @is_serving() and @lowest_free() == (old self).lowest_free()
+    invariant @timeline.forced_ticks() == spent + @now() - old @now()
+
+    // It only goes around again when nothing was free.
+    invariant (@now() == old @now() and identical(@heap, old @heap))
+      or (@now() > old @now() and old @free() == 0)
+
     decreases @heap.work_left()
 
     if @timeline.now > ticks.last_tick { fail TimeError.past_last_tick }
@@ -249,6 +278,7 @@ pub fn Collector.allocate(edit self) -> Ref fails OutOfMemory | TimeError {
 
   // Whatever was forced has left the receipt's low point alone.
   prove @is_serving() and @lowest_free() == (old self).lowest_free() <= @free()
+  prove @timeline.forced_ticks() == spent + @now() - old @now()
   proof if @heap.free == 0 { heap.settled_and_out_of_room(@heap) }
   if @heap.free == 0 { fail OutOfMemory {} }
   spec collected = @heap
@@ -382,6 +412,12 @@ fn Collector.force(edit self, plan: Plan) {
   proved require @heap.has_work(plan.work)
   claim 0 <= @heap.work_left() < (old @heap).work_left()
   claim if old @is_serving() { @lowest_free() == (old self).lowest_free() }
+  claim if old @is_serving() {
+    @timeline.forced_ticks() == old @timeline.forced_ticks() + @now() - old @now()
+  }
+
+  claim old @now() < @now()
+  claim if plan.units <= @settings.chore_units { @now() <= old @now() + longest_chore(@settings) }
   claim @heap.only_lost_garbage_since(old @heap)
 
   (start, free) = (@timeline.now, @heap.free)
@@ -419,6 +455,10 @@ spec fn ticks_per_unit(settings: Settings, work: Work) -> Int {
 
 spec fn longest_yield(settings: Settings) -> Int {
   settings.yield_units * max(settings.costs.mark, max(settings.costs.sweep, settings.costs.clear))
+}
+
+spec fn longest_chore(settings: Settings) -> Int {
+  settings.chore_units * max(settings.costs.mark, max(settings.costs.sweep, settings.costs.clear))
 }
 
 // Optional work that began at `start` has run only a little past the arrival, if it ran at all.

@@ -60,7 +60,9 @@ pub fn forced_chore(settings: Settings, heap: Heap, spent: Int) -> Plan? {
   proved require heap.is_sound()
   claim (result is none)
     == (heap.free > settings.reserve or is_spared(settings, heap, spent) or heap.is_settled())
-  claim if result is some(plan) { heap.has_work(plan.work) }
+  claim if result is some(plan) {
+    heap.has_work(plan.work) and plan.units <= settings.chore_units
+  }
 
   if heap.free > settings.reserve { return none }
 
