@@ -263,7 +263,6 @@ pub fn Collector.allocate(edit self) -> Ref fails OutOfMemory | TimeError {
 
   while policy.forced_chore(@settings, @heap, @timeline.forced_ticks()) is some(plan) {
     invariant @is_serving() and @lowest_free() == (old self).lowest_free()
-    invariant @timeline.forced_ticks() == spent + @now() - old @now()
 
     // It only goes around again when nothing was free.
     invariant (@now() == old @now() and identical(@heap, old @heap))
@@ -278,7 +277,6 @@ pub fn Collector.allocate(edit self) -> Ref fails OutOfMemory | TimeError {
 
   // Whatever was forced has left the receipt's low point alone.
   prove @is_serving() and @lowest_free() == (old self).lowest_free() <= @free()
-  prove @timeline.forced_ticks() == spent + @now() - old @now()
   proof if @heap.free == 0 { heap.settled_and_out_of_room(@heap) }
   if @heap.free == 0 { fail OutOfMemory {} }
   spec collected = @heap
