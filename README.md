@@ -48,7 +48,8 @@ To drive it from your own loop, make a `Collector`, and for each order call `beg
 | More than `reserve + margin` | Chores that are likely to fit | None |
 | The same, but the collector is behind | Any chore, at once | None |
 | Up to `reserve + margin` | Any chore, at once | None |
-| Up to `reserve` | Any chore, at once | One for each allocation, or with nothing free, as many as it takes |
+| Up to `reserve` | Any chore, at once | One for each allocation, until the order has reached its `forced_limit` |
+| None | Any chore, at once | As many as it takes to free an object, whatever the limit |
 
 A chore is likely to fit if, of the remembered gaps that lasted longer than this one has so far, `confidence` percent had room for it. So the collector sits out the short gaps inside a burst, and starts once the silence has outlasted them.
 
@@ -63,8 +64,18 @@ A chore is likely to fit if, of the remembered gaps that lasted longer than this
 | `window` | 128 | How many gaps are remembered. The real time for an order can grow in proportion |
 | `confidence` | 90 | With 0, every gap is used, without predicting |
 | `pace` | 0 | The units that you trust a burst's gaps to give for each allocation, up to 2^30. With 0, the collector is never behind |
+| `forced_limit` | none | The ticks of forced chores that one order has to put up with, from 0 to the last tick. It trades free memory for a shorter wait |
 
 Size the heap for your longest burst. Once a burst reaches the reserve, delays pile up from order to order, and a cycle that spans the burst also has to trace all that was linked during it.
+
+## Limiting what one order is forced to collect
+At or below the reserve each allocation forces a chore, so an order that makes hundreds of objects waits for hundreds of chores. A `forced_limit` trades free memory for a shorter wait. Once an order has spent that many ticks in forced chores, its allocations are *spared*: they take their objects from the reserve, in no ticks. The work is only put off. `work_left()` still counts it, and urgent chores catch up in the gaps that follow.
+
+- **A chore that begins under the limit isn't cut short,** so an order can go past the limit. With a limit of 0, an order is spared from its first allocation.
+- **Each order starts again from 0.** Only its receipt's `forced` ticks count, and not `overrun` or `inherited`.
+- **With nothing free, the limit gives way.** That allocation collects until an object is free, which can take a whole cycle. So make the reserve large enough for all that a burst may take from it, and check the lowest free memory in a replay.
+
+With the other settings at their defaults, and 30,000 objects in use, an order that makes 200 objects at the reserve waits 76,800 ticks. With a limit of 1,000 it waits 1,152. But one that makes 2,049 uses up the reserve, and waits 206,918 ticks with that limit, against 194,294 with none.
 
 ## Keeping pace with a long burst
 Predicting alone keeps chores out of a burst until free memory is within the margin, and by then a cycle may not finish in time. With a `pace`, the collector is *behind* when free memory is above the margin and
@@ -94,7 +105,7 @@ paced                      4,489              47          80,634              39
 That stream has a burst that's long enough to reach the reserve, which is why waiting for a likely gap has a worse longest delay than using them all. It can be far worse: with `--orders 1000000`, one burst takes the longest delay to 154,214 and the total to 320,955,398, against 47 and 3,695,885 in every gap, and 47 and 340,210 when paced. A replay takes about 0.2 µs of real time for each order, including the matching.
 
 ## What's proved
-These hold for all settings, at any pace, and for every call that returns or fails. An object is *reachable* if links lead to it from a root, or from an object that the order being served has made or unlinked. heap_rules.stet has the exact words.
+These hold for all settings, at any pace, with any `forced_limit`, and for every call that returns or fails. An object is *reachable* if links lead to it from a root, or from an object that the order being served has made or unlinked. heap_rules.stet has the exact words.
 
 **The heap**
 - No reachable object is lost or changed, wherever a chore is dropped. Of the roots and the reachable objects, a store changes just the place that it names, and it reads back as it was stored. A new object is blank, and is none of the reachable ones.
@@ -103,12 +114,15 @@ These hold for all settings, at any pace, and for every call that returns or fai
 
 **Waiting**
 - No chore starts while an order is waiting, unless the order being served allocates at or below the reserve. Above it, an allocation succeeds and takes no time.
+- Once an order has reached its `forced_limit`, an allocation with something free does no collecting, takes no time, and takes just one object. Under the limit, or with none, an allocation at or below the reserve waits for a chore if there's any work to do, unless time has run out.
+- What counts toward the limit is 0 when an order is taken up, and grows by just the ticks that its allocations take. An allocation with something free can take it past the limit only by less than `chore_units` units of the slowest kind.
 - An optional chore does at most `yield_units` units between looks for an order. So an order that isn't behind another is taken up sooner than that many units of the slowest kind would take.
 - The heap does no collecting outside a chore. The count of units is true, and the clock is charged for each at its cost. A unit follows one root or one object, or ends the marking, or sweeps one page, or frees one object. That's measured on the heap's state, so it isn't a limit on real time.
 - The delay on a receipt is exactly the order's finishing tick, less that of an engine that gets the same orders and never collects.
 
 **The work left, and reports**
 - The work left is never understated. It's 0 just when there's nothing to do, and each unit of work takes at least one off it. Except during marking with a further cycle to come, each takes exactly one off, so it's exact.
+- A spared allocation takes nothing off the work left.
 - A receipt's lowest free memory is the least of what was free when the order was taken up and after each of its allocations. Nothing else lowers what's free.
 - A percentile is the least delay that at least that share of a report's orders didn't exceed, going by the waits that the report lists. Listing them is only tested.
 
@@ -119,7 +133,7 @@ These hold for all settings, at any pace, and for every call that returns or fai
 
 ## What's only tested
 - All garbage is found in the end. Heaps of many shapes are compared with a graph that frees nothing, and so are Collectors that are filled until memory runs out.
-- A chore is planned at the right length and goes on until it's done or dropped, ties go by the kind of work, an allocation with something free forces just one chore, and `collector.chores` lists what was done. A Collector is compared with a plain schedule that goes one tick at a time.
+- A chore is planned at the right length and goes on until it's done or dropped, ties go by the kind of work, an allocation with something free forces at most one chore, a limit doesn't shorten it, and `collector.chores` lists what was done. A Collector is compared with a plain schedule that goes one tick at a time.
 - How much the work left counts for the further cycle during marking. It's compared with doing all the work on a copy of the heap.
 - The chores before an arrival are the same whenever it comes.
 - Reading, storing and allocating don't panic when they're used properly, and a Ref to a collected object stays dead after its cell is used again.

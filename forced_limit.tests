@@ -102,9 +102,9 @@ test "a spared allocation starts no chore, so it succeeds even after the last ti
 
 data Order { arrival: Ticks, made: Int, kept: Int = 0 }
 
-// Replays an order that takes the default heap to its reserve, and then one that makes 200 objects.
-fn mass_quote(settings: Settings) -> replay.Report {
-  orders = [Order { arrival: 0, made: 63_488, kept: 30_000 }, Order { arrival: 10, made: 200 }]
+// Replays an order that takes the default heap to its reserve, and then a mass quote.
+fn mass_quote(settings: Settings, quoted: Int) -> replay.Report {
+  orders = [Order { arrival: 0, made: 63_488, kept: 30_000 }, Order { arrival: 10, made: quoted }]
   replay.run(
     settings,
     orders,
@@ -127,8 +127,15 @@ test "a limit shortens a mass quote's wait in a replay, and by default there's n
   (settings, forced, delay) =
     each((Settings {}, 200, 76_800), (Settings { forced_limit: 1000 }, 3, 1152))
 
-  report = mass_quote(settings)
+  report = mass_quote(settings, 200)
   expect report.waits.map(wait => (wait.order, wait.receipt.delay())) == [(1, delay)]
   expect Work.all.sum(work => report.tally(work).chores) == forced
   expect report.lowest_free == replay.LowPoint { order: 1, free: 1848 }
+}
+
+test "a quote that uses up the reserve can wait longer with a limit than with none" {
+  limited = Settings { forced_limit: 1000 }
+  expect mass_quote(limited, 2048).longest_delay() == 1152
+  expect mass_quote(limited, 2049).longest_delay() == 206_918
+  expect mass_quote(Settings {}, 2049).longest_delay() == 194_294
 }
