@@ -49,7 +49,7 @@ To drive it from your own loop, make a `Collector`, and for each order call `beg
 | The same, but the collector is behind | Any chore, at once | None |
 | Up to `reserve + margin` | Any chore, at once | None |
 | Up to `reserve` | Any chore, at once | One for each allocation, until the order has reached its `forced_limit` |
-| None | Any chore, at once | As many as it takes to free an object, whatever the limit |
+| 0 | Any chore, at once | As many as it takes to free an object, whatever the limit |
 
 A chore is likely to fit if, of the remembered gaps that lasted longer than this one has so far, `confidence` percent had room for it. So the collector sits out the short gaps inside a burst, and starts once the silence has outlasted them.
 

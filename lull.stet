@@ -155,11 +155,11 @@ pub fn Collector.begin(edit self, arrival: Ticks) fails TimeError {
   // No reachable object is lost or changed.
   claim @heap.only_lost_garbage_since(old @heap)
 
+  // Each order's forced ticks start again from 0, whatever it has waited for so far.
+  claim if succeeds { @timeline.forced_ticks() == 0 }
+
   claim if succeeds { @is_serving() and @timeline.last_arrival == arrival }
   claim if succeeds { @lowest_free() == @free() }
-
-  // Each order starts again from 0, whatever it has waited for so far.
-  claim if succeeds { @timeline.forced_ticks() == 0 }
   claim fails == (old @timeline.last_arrival is some(previous) and arrival < previous)
   claim if fails { identical(self, old self) }
 
