@@ -73,7 +73,7 @@ At or below the reserve each allocation forces a chore, so an order that makes h
 
 - **A chore that begins under the limit isn't cut short,** so an order can go past the limit. With a limit of 0, an order is spared from its first allocation.
 - **Each order starts again from 0.** Only its receipt's `forced` ticks count, and not `overrun` or `inherited`.
-- **With nothing free, the limit gives way.** That allocation collects until an object is free, which can take a whole cycle. So make the reserve large enough for all that a burst may take from it, and check the lowest free memory in a replay.
+- **With nothing free, the limit gives way.** That allocation collects until an object is free, which can take the rest of one cycle and most of another. So make the reserve large enough for all that a burst may take from it, and check the lowest free memory in a replay.
 
 With the other settings at their defaults, and 30,000 objects in use, an order that makes 200 objects at the reserve waits 76,800 ticks. With a limit of 1,000 it waits 1,152. But one that makes 2,049 uses up the reserve, and waits 206,918 ticks with that limit, against 194,294 with none.
 
@@ -105,40 +105,55 @@ paced                      4,489              47          80,634              39
 That stream has a burst that's long enough to reach the reserve, which is why waiting for a likely gap has a worse longest delay than using them all. It can be far worse: with `--orders 1000000`, one burst takes the longest delay to 154,214 and the total to 320,955,398, against 47 and 3,695,885 in every gap, and 47 and 340,210 when paced. A replay takes about 0.2 µs of real time for each order, including the matching.
 
 ## What's proved
-These hold for all settings, at any pace, with any `forced_limit`, and for every call that returns or fails. An object is *reachable* if links lead to it from a root, or from an object that the order being served has made or unlinked. heap_rules.stet has the exact words.
+These hold for a `Collector` with any settings, and for every call that returns or fails. That a replay drives its Collector properly is only tested.
+
+An object is *reachable* if the order being served has made or unlinked it, or if links lead to it from such an object or from a root. heap_rules.stet has the exact words.
 
 **The heap**
-- No reachable object is lost or changed, wherever a chore is dropped. Of the roots and the reachable objects, a store changes just the place that it names, and it reads back as it was stored. A new object is blank, and is none of the reachable ones.
-- An allocation that has to collect comes to an end. It runs out of memory only when every cell of the heap has a reachable object.
+- No reachable object is lost or changed, wherever a chore is dropped.
+- A store reads back as it was stored, and changes nothing else in the roots or the reachable objects.
+- A new object is blank, and is none of the reachable ones.
+- An allocation that has to collect comes to an end. It runs out of memory only when the heap is full of reachable objects.
 - `begin` and `finish` never panic when they're called in turn, and nor do the chores that an allocation forces.
 
 **Waiting**
-- No chore starts while an order is waiting, unless the order being served allocates at or below the reserve. Above it, an allocation succeeds and takes no time.
-- Once an order has reached its `forced_limit`, an allocation with something free does no collecting, takes no time, and takes just one object. Under the limit, or with none, an allocation at or below the reserve waits for a chore if there's any work to do, unless time has run out.
-- What counts toward the limit is 0 when an order is taken up, and grows by just the ticks that its allocations take. An allocation with something free can take it past the limit only by less than `chore_units` units of the slowest kind.
-- An optional chore does at most `yield_units` units between looks for an order. So an order that isn't behind another is taken up sooner than that many units of the slowest kind would take.
-- The heap does no collecting outside a chore. The count of units is true, and the clock is charged for each at its cost. A unit follows one root or one object, or ends the marking, or sweeps one page, or frees one object. That's measured on the heap's state, so it isn't a limit on real time.
-- The delay on a receipt is exactly the order's finishing tick, less that of an engine that gets the same orders and never collects.
+- No chore starts while an order is waiting, unless the order being served allocates at or below the reserve. Above the reserve, an allocation succeeds and takes no ticks.
+- An optional chore looks for an order at least every `yield_units` units. So unless an order is behind another, it's taken up in less time than `yield_units` units of the slowest kind take.
+- All collecting is done in chores, and the clock is charged for each unit at its cost. A unit follows one root or one object, ends the marking, sweeps one page or frees one object. That limits ticks, and not real time.
+- A receipt's delay is exactly how much later the order finished than it would have on an engine that never collects.
+
+**The limit on forced chores**
+- Each order's count starts from 0, and only the ticks that its own allocations take are added to it.
+- Under the limit, or with none, an allocation at or below the reserve waits for a chore if there's work to do, unless time has run out.
+- Once the order has reached its limit, an allocation is spared if anything is free. It takes one object and no ticks, does no collecting, and takes nothing off the work left.
+- While anything is free, an order goes past its limit by less than `chore_units` units of the slowest kind. With nothing free, the limit doesn't bound the wait.
 
 **The work left, and reports**
-- The work left is never understated. It's 0 just when there's nothing to do, and each unit of work takes at least one off it. Except during marking with a further cycle to come, each takes exactly one off, so it's exact.
-- A spared allocation takes nothing off the work left.
-- A receipt's lowest free memory is the least of what was free when the order was taken up and after each of its allocations. Nothing else lowers what's free.
-- A percentile is the least delay that at least that share of a report's orders didn't exceed, going by the waits that the report lists. Listing them is only tested.
+- The work left is never understated: that many units leave nothing to do, and it's 0 just when there's nothing to do. Using the heap can add to it, and so can `finish`, which lets go of the order's objects.
+- It's exact, except during marking with a further cycle to come.
+- A receipt's lowest free memory is the least that was free from when the order was taken up until it finished.
+- A percentile is the least delay that at least that share of a report's orders didn't exceed, going by the waits that the report lists.
 
 **Predicting and pacing**
-- The predictor remembers just the last `window` gaps, each from an order's finish to a later arrival. It's asked about a gap with only the gaps that ended before it, and with your `confidence`. Its answer is the first tick at which the chore is likely to fit, by the rule above and, for a gap that outlasts all the others, the one in NOTES.md.
-- In a gap, the policy picks a chore whenever one is due, and never one that isn't. Once there may be garbage, a new cycle is due after `collect_after` allocations, within the margin of the reserve, or when the collector is behind. Within that margin the chore is `urgent`, and when behind it's `paced`, and either way its wait is none. Otherwise it's the predictor's answer. With a pace of 0 the collector is never behind.
-- An optional chore starts on the first tick at which one is due and free memory is within the margin, the collector is behind, or the chore is likely to fit. That's so however soon the order then comes, so the collector can't dodge an order that it hasn't seen.
+- The predictor remembers just the last `window` gaps, and is never shown a gap that hasn't ended.
+- It gives the first tick at which a chore is likely to fit, with your `confidence`. "When chores run" has that rule, and NOTES.md has the one for a gap that outlasts all the others.
+- A cycle's remaining work is always due. Once there may be garbage, a new cycle is due when the count of allocations reaches `collect_after`, when free memory is within the margin, or when the collector is behind. With a pace of 0 it's never behind.
+- A chore that's due may start at once within the margin (`urgent`) or when the collector is behind (`paced`), and otherwise when it's likely to fit.
+- Each time that the collector chooses a chore in a gap, it takes the one that may start soonest. It starts it on that tick, unless the order has come by then.
 
 ## What's only tested
-- All garbage is found in the end. Heaps of many shapes are compared with a graph that frees nothing, and so are Collectors that are filled until memory runs out.
-- A chore is planned at the right length and goes on until it's done or dropped, ties go by the kind of work, an allocation with something free forces at most one chore, a limit doesn't shorten it, and `collector.chores` lists what was done. A Collector is compared with a plain schedule that goes one tick at a time.
-- How much the work left counts for the further cycle during marking. It's compared with doing all the work on a copy of the heap.
-- The chores before an arrival are the same whenever it comes.
-- Reading, storing and allocating don't panic when they're used properly, and a Ref to a collected object stays dead after its cell is used again.
-- The split of a delay into its three parts, and the rest of a replay's report, including its lowest free memory.
-- The demo's figures, by default and with a million orders.
-- The example above works in another project, and Refs can be compared there.
+- **The collector doesn't dodge an order that it hasn't seen.** It starts choosing chores as soon as a gap begins, and doesn't cut one short ahead of an arrival. So the chores that start before an arrival are the same whenever it comes.
+- **The rest of the schedule,** which is compared with a plain one that goes a tick at a time:
+  - The count for `collect_after` has every allocation since the last cycle began.
+  - A chore is planned at the right length, and goes on until it's done or dropped. A limit doesn't shorten it.
+  - Ties go by the kind of work.
+  - An allocation with something free forces at most one chore.
+  - `collector.chores` lists what was done, and why.
+- **All garbage is found in the end.** Heaps of many shapes are compared with a graph that frees nothing, and so are Collectors that are filled until memory runs out.
+- **How much the work left counts for the further cycle** during marking. It's compared with doing all the work on a copy of the heap.
+- **Proper use doesn't panic** when reading, storing or allocating, and a Ref to a collected object stays dead after its cell is used again.
+- **The split of a delay** into its three parts, and a report's list of waits, totals, tallies and lowest free memory.
+- **The demo's figures,** by default and with a million orders.
+- **The example above** works in another project, and Refs can be compared there.
 
-Indexes and Refs are checked at run time, and so is that the heap is changed only between `begin` and `finish`.
+Indexes and Refs are checked at run time, and so is that the heap is changed only between `begin` and `finish`. A Ref from another collector may pass that check.
