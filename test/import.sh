@@ -1,6 +1,6 @@
 #!/bin/sh
-# Adds the package to a new project, and there runs importer.tests and README.md's example. Some
-# things, such as comparing a record with private fields, compile only inside the package.
+# Adds the package to a new project, and there runs this folder's tests and README.md's example.
+# Some things, such as comparing a record with private fields, compile only inside the package.
 set -eu
 
 package=$PWD
@@ -10,7 +10,18 @@ cd "$project"
 
 stet new . tool empty
 stet add "$package" local/lull
-sed 's|^import lull|import local/lull|' "$package/test/importer.tests" > src/importer.tests
+for tests in importer.tests catching.tests; do
+  sed 's|^import lull|import local/lull|' "$package/test/$tests" > "src/$tests"
+done
 sed -n '/^```stet$/,/^```$/p' "$package/README.md" | grep -v '^```' > src/main.stet
 stet test
 stet run | grep '^order [0-9]* waited [0-9]* ticks$'
+
+# With an order out of order, the example says what's wrong by a catch on the call of the replay.
+cp src/main.stet example
+for pattern in 'TimeError(e)' e; do
+  sed -e 's/Settings, Ticks }/Settings, Ticks, TimeError }/' -e 's/2_700/3_700/' \
+    -e '/replay\.run/,/^  })$/s/^  })$/  }) catch '"$pattern"' { Console.print("caught {e}"); return }/' \
+    example > src/main.stet
+  test "$(stet run)" = 'caught an order at tick 76300 follows one at 76900'
+done
