@@ -1,6 +1,7 @@
 // A caller catches a replay's failure at the call. import.sh runs these again from another package.
 
-import lull { Layout, Settings, Ticks, TimeError }
+import lull { Collector, Layout, OutOfMemory, Settings, Ticks, TimeError }
+import random
 import lull/replay
 
 const last_tick = (1 << 62) - 1
@@ -86,4 +87,103 @@ test "a catch of any failure gets the handler's own, and isn't entered if there'
   }
 
   expect not rejects and report.orders == 3
+}
+
+// What an order makes its handler do.
+type Job = allocate | fill_the_heap | reject | outlast_the_clock | replay_backwards
+
+data Order { arrival: Ticks, job: Job }
+
+type Outcome = served(Size) | bad_time(TimeError) | full | rejected(Ticks)
+
+// This runs a replay of its own, so it shares every type of failure that a replay may come to have.
+// Such a handler is the hardest for a catch to compile with.
+fn serve(edit heap: Collector, order: Order) -> Ticks {
+  match order.job {
+    :allocate => _ = heap.allocate()
+    :fill_the_heap => for _ in 0..65 { _ = heap.allocate() }
+    :reject => fail Rejected { arrival: order.arrival }
+    :outlast_the_clock => return last_tick
+    :replay_backwards => _ = replay.run(one_page, [2, 1], at => at, (edit _inner, _) => 40)
+  }
+
+  40
+}
+
+// How a replay should end, going by its orders alone. None of them may arrive at tick 0.
+fn first_failure(orders: [Order]) -> Outcome {
+  var previous: Ticks = 0
+  for order in orders {
+    if order.arrival < previous { return :bad_time(:out_of_order(order.arrival, previous)) }
+    match order.job {
+      :allocate => previous = order.arrival
+      :fill_the_heap => return :full
+      :reject => return :rejected(order.arrival)
+      :outlast_the_clock => return :bad_time(:past_last_tick)
+      :replay_backwards => return :bad_time(:out_of_order(1, 2))
+    }
+  }
+
+  :served(orders.size)
+}
+
+fn catch_any(orders: [Order]) -> Outcome {
+  report = replay.run(one_page, orders, order => order.arrival, serve) catch e {
+    return match e {
+      TimeError(error) => :bad_time(error)
+      OutOfMemory(_) => :full
+      Rejected { arrival } => :rejected(arrival)
+    }
+  }
+
+  :served(report.orders)
+}
+
+fn catch_time_error(orders: [Order]) -> TimeError? {
+  _ = replay.run(one_page, orders, order => order.arrival, serve) catch TimeError(e) { return e }
+  none
+}
+
+fn catch_out_of_order(orders: [Order]) -> TimeError? {
+  _ = replay.run(
+    one_page,
+    orders,
+    order => order.arrival,
+    serve,
+  ) catch :out_of_order(at, previous) {
+    return TimeError.out_of_order(at, previous)
+  }
+
+  none
+}
+
+test "each catch gets any stream's first failure if it names it, and else passes it on" (
+  seed: u32,
+) {
+  var rng = random.new(seed)
+  orders = List.filled_by(rng.below(12), index => Order {
+    arrival: 1_000 + index * 100 - rng.below(4) * rng.below(4) * 20,
+    job: if rng.chance(0.85) { :allocate } else { Job.all[rng.below(Job.all.size)] },
+  })
+
+  expected = first_failure(orders)
+  expect catch_any(orders) == expected
+  match expected {
+    :served(_) => expect catch_time_error(orders) is none and catch_out_of_order(orders) is none
+    :bad_time(:past_last_tick) => {
+      expect catch_time_error(orders) == TimeError.past_last_tick
+      expect catch_out_of_order(orders) fails TimeError.past_last_tick
+    }
+    :bad_time(error) => {
+      expect catch_time_error(orders) == error and catch_out_of_order(orders) == error
+    }
+    :full => {
+      expect catch_time_error(orders) fails OutOfMemory {}
+      expect catch_out_of_order(orders) fails OutOfMemory {}
+    }
+    :rejected(at) => {
+      expect catch_time_error(orders) fails Rejected { arrival } and arrival == at
+      expect catch_out_of_order(orders) fails Rejected { arrival } and arrival == at
+    }
+  }
 }
