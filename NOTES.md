@@ -15,6 +15,7 @@ These hold at any pace, and with any `forced_limit`.
 7. The work left is never understated. With no more orders, that many units leave the collector with nothing to do.
 8. With no `forced_limit`, no allocation is spared, so the setting changes no chore or delay.
 9. The work that my order is spared is only put off. The work left still counts it.
+10. From my own project, I can catch any failure of a replay where I call it, and learn which it was.
 
 ## Other rules that a user would notice
 - Within a margin above the reserve, chores start in any gap, whatever the prediction, and still yield. Only at or below the reserve does a chore hold an order up on purpose.

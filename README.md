@@ -31,6 +31,8 @@ fn main() {
 }
 ```
 
+A replay ends at its first failure, with no report. That's a `TimeError` if an order is earlier than the one before it or would finish after the last tick, `OutOfMemory` if the heap is full, or whatever your handler failed with. Catch it on the call of `replay.run`, with `catch e`, `catch TimeError(e)` or `catch :out_of_order(arrival, previous)`.
+
 To drive it from your own loop, make a `Collector`, and for each order call `begin(arrival)`, use the heap, and call `finish(service)`. That returns the order's `Receipt`, and `collector.chores` then lists the chores in the gap before it and those that it forced. Pass both to `Report.add` to get the report that a replay would give.
 
 - **The heap** has pages of 64 objects. All objects have the same number of links (`link`, `set_link`) and of Ints (`word`, `set_word`), so chain several for anything larger.
@@ -154,6 +156,7 @@ An object is *reachable* if the order being served has made or unlinked it, or i
 - **Proper use doesn't panic** when reading, storing or allocating, and a Ref to a collected object stays dead after its cell is used again.
 - **The split of a delay** into its three parts, and a report's list of waits, totals, tallies and lowest free memory.
 - **The demo's figures,** by default and with a million orders.
+- **Any failure of a replay can be caught at the call,** from another project, and comes through unchanged.
 - **The example above** works in another project, and Refs can be compared there.
 
 Indexes and Refs are checked at run time, and so is that the heap is changed only between `begin` and `finish`. A Ref from another collector may pass that check.

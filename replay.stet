@@ -36,11 +36,14 @@ pub type Report {
 
 // Serves each order on a new Collector. `serve` does the order's work on the heap, and returns how
 // many ticks that work takes. It mustn't call `begin` or `finish`. If it fails, so does the replay.
+//
+// `serve` lists TimeError beside E because `allocate` can fail with one too, and a caller can't
+// catch a type that's both part of E and one of the replay's own failures.
 pub fn run<Order, E>(
   settings: Settings,
   orders: [Order],
   arrival_of: fn(Order) -> Ticks,
-  serve: fn(edit Collector, Order) -> Ticks fails E,
+  serve: fn(edit Collector, Order) -> Ticks fails E | TimeError,
 ) -> Report fails E | TimeError {
   var collector = Collector.new(settings), report = Report.new()
   for order in orders {
