@@ -1,7 +1,7 @@
 # Notes
 
 ## Open questions about the spec
-- **Should `forced_limit` give way when nothing is free?** The ticket spares every allocation once the limit is reached, but with nothing free there's no object to take, and failing would break rule 6. So that allocation still forces as many chores as it takes to free one, whatever the limit. The other choice is a new failure that says "over the limit", which would bound the wait but refuse the order.
+None.
 
 ## Rules that must always hold
 These hold at any pace, and with any `forced_limit`.
@@ -20,6 +20,7 @@ These hold at any pace, and with any `forced_limit`.
 ## Other rules that a user would notice
 - Within a margin above the reserve, chores start in any gap, whatever the prediction, and still yield. Only at or below the reserve does a chore hold an order up on purpose.
 - Once an order's own forced chores have taken `forced_limit` ticks or more, its allocations are spared theirs while anything is free. A chore that begins under the limit isn't shortened. Each order starts from 0, and waiting for a chore to yield or behind earlier orders doesn't count.
+- With nothing free, `forced_limit` gives way, and that's no failure. The wait may be longer than with no limit.
 - An order's delay includes waiting behind an earlier order that the collector delayed, and leaves out queueing that the burst would have caused anyway.
 - The work left is the units that it would take to finish any cycle under way, to do one further cycle if one could then begin, and to clear all that's dead. It's exact, except that during marking the further cycle is counted as if every object that isn't free will survive. An order being served counts as if it never finished.
 - With a `pace` above 0, the collector is behind when free memory is above the margin and the work left is more than `pace × (free − reserve − margin)`. That's judged before each chore. While it's behind, a `paced` chore starts at once in any gap, and a new cycle is due whatever `collect_after` is.
@@ -31,10 +32,12 @@ These hold at any pace, and with any `forced_limit`.
 - A gap that has outlasted all the remembered ones is expected to go on for as long again as it has outlasted them.
 - Of the chores that are ready, the one that can start soonest is picked. A tie goes to clearing, then sweeping, then marking.
 - Besides a unit for each root and each object that it traces, marking takes one for each object that the order being served has made or unlinked, and one to find that nothing is left.
-- A chore of marking is always expected to take `chore_units`. If that's longer than the lulls, marking waits for the margin or for the collector to fall behind, even where it would really take a few ticks.
+- A chore isn't shortened to fit a gap. If it's planned to be longer than the lulls, that kind of work waits for the margin or for the collector to fall behind. Marking is always planned at `chore_units`, even where it would really take a few ticks.
+- If a finished cycle leaves the collector within the margin, or behind, the next is due as soon as the heap has changed. It isn't put off to save real time, since that could make an order wait.
 - A dropped chore keeps the work that it did.
 - No cycle begins unless the heap has changed since the last one began, so a long silence costs nothing. Storing a root or a link over the same target counts as unlinking it.
 - A dead object counts as free only once it has been cleared. Allocating and storing take no ticks of their own.
+- An order keeps all that it made or unlinked until it finishes, even if memory then runs out.
 - After `OutOfMemory` the order is still being served, with its earlier changes in place. In a replay, a failure that the handler doesn't catch ends the replay with no report.
-- Time ends at tick 2^62 - 1, and `finish` fails for an order that would go past it. So does an allocation that would have to start a chore after it.
+- Time ends at tick 2^62 - 1, and `finish` fails for an order that would go past it. So does an allocation that would have to start a chore after it. An order that can't finish by the last tick never finishes.
 - A Ref belongs to the collector that made it. Another collector accepts it if it has an object in the same cell with the same serial, and a store then changes that object.
