@@ -61,7 +61,7 @@ A chore is likely to fit if, of the remembered gaps that lasted longer than this
 | `costs` | `mark` 6, `sweep` 4, `clear` 3 | Ticks for a work unit: tracing one root or object, sweeping one page, or zeroing one object |
 | `reserve`, `margin` | 2,048 each | As above. The reserve has to be smaller than the heap |
 | `collect_after` | 4,096 | Allocations from the start of one cycle until the next is due |
-| `chore_units` | 64 | The most units in a chore. Marking is always predicted to take this many, so keep it well within a lull |
+| `chore_units` | 64 | The most units in a chore of any kind. See "Choosing `chore_units`" |
 | `yield_units` | 8 | The units between an optional chore's looks for an order |
 | `window` | 128 | How many gaps are remembered. The real time for an order can grow in proportion |
 | `confidence` | 90 | With 0, every gap is used, without predicting |
@@ -69,6 +69,28 @@ A chore is likely to fit if, of the remembered gaps that lasted longer than this
 | `forced_limit` | none | The ticks of forced chores that one order has to put up with, from 0 to the last tick. It trades free memory for a shorter wait |
 
 Size the heap for your longest burst. Once a burst reaches the reserve, delays pile up from order to order, and a cycle that spans the burst also has to trace all that was linked during it.
+
+## Choosing `chore_units`
+**Any kind of chore can be too long for your lulls,** since a chore isn't shortened to fit. Marking is always planned at `chore_units` units. Sweeping is planned at the unswept pages, and clearing at one page's dead objects, each up to `chore_units`. Work that doesn't fit waits for the margin, or for the collector to fall behind, and then runs in the bursts. So does work that piles up because too few chores fit in each lull.
+
+**To see it in a report,** look for a `lowest_free` that has come down to `reserve + margin`, though the heap has room. The kind of work to blame has many `dropped` chores in its `tally`, or with a pace, many `paced` ones. A chore of `yield_units` or fewer is never dropped, so then go by the waits' `overrun`.
+
+Take a million orders, 100 ticks apart with 3,000 more after every 50, each of which replaces one object in 40 ticks. With a `clear` cost of 40 none waits. With 50, a page takes 3,200 ticks to clear, and each burst leaves 50 objects:
+
+| `chore_units` | Objects whose chores fit in a lull | Orders that wait | Lowest free |
+|-|-|-|-|
+| 64 | 0 | 369,398 | 4,096 |
+| 32 | 32 | 117,712 | 4,096 |
+| 16 | 48 | 0 | 22,571 |
+| 8 | 56 | 0 | 61,391 |
+
+At 64, 67,519 of the 82,410 chores of clearing are dropped. 16 only puts the trouble off: in two million orders, 4,951 wait.
+
+**To choose a value,** make the chores that fit in a lull add up to a burst's work. It isn't enough that one fits. Up to a chore's length of each lull goes unused, so take the ticks of collecting for one burst from a short lull, and divide what's left by the slowest of the `costs`. The tallies' ticks, divided by the number of bursts, give that collecting. Here it's about 2,550 of 3,000 ticks, and 450 / 50 suggests 9 or less. If nothing is left, no value helps. Check your choice in a replay, where the lowest free memory should stay clear of the margin, and not go on falling in a longer stream.
+
+**Too low a value costs waits too,** so use the highest that keeps up, and don't lower one that already does.
+- **Short chores fill a lull up to its predicted end,** so an order that comes early is likelier to meet one. With a `clear` cost of 40, and lulls that vary evenly by up to 500 ticks either way, about 1,700 of those orders wait at 64, and about 22,000 at 8.
+- **A forced chore does less for each allocation,** so a burst can use up the reserve. With 30,000 objects in use and no gaps, the most that one order is forced for is 384 ticks at 64, and 83,710 at 8.
 
 ## Limiting what one order is forced to collect
 At or below the reserve each allocation forces a chore, so an order that makes hundreds of objects waits for hundreds of chores. A `forced_limit` trades free memory for a shorter wait. Once an order has spent that many ticks in forced chores, its allocations are *spared*: they take their objects from the reserve, in no ticks. The work is only put off. `work_left()` still counts it, and urgent chores catch up in the gaps that follow.
@@ -155,6 +177,7 @@ An object is *reachable* if the order being served has made or unlinked it, or i
 - **How much the work left counts for the further cycle** during marking. It's compared with doing all the work on a copy of the heap.
 - **Proper use doesn't panic** when reading, storing or allocating, and a Ref to a collected object stays dead after its cell is used again.
 - **The split of a delay** into its three parts, and a report's list of waits, totals, tallies and lowest free memory.
+- **The figures for choosing `chore_units`.**
 - **The demo's figures,** by default and with a million orders.
 - **Any failure of a replay can be caught at the call,** from another project, and comes through unchanged.
 - **The example above** works in another project, and Refs can be compared there.

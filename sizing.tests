@@ -1,0 +1,87 @@
+// The figures behind README.md's advice on choosing settings. They use only the public interface.
+
+import random
+import ./lull { Costs, Settings, Ticks }
+import ./replay { Report }
+
+// Bursts of 50 orders, 100 ticks apart. Each is followed by 3,000 ticks more, give or take
+// `spread`. Each order replaces the one object that's kept.
+fn replay_bursts(settings: Settings, orders: Size = 1_000_000, spread: Size = 0) -> Report {
+  var rng = random.new(1), arrivals = List<Ticks>(), next = 0
+  for order in 1..=orders {
+    arrivals.push(next)
+    next += 100
+    if order % 50 == 0 { next += 3_000 + rng.between(-spread, spread) }
+  }
+
+  replay.run(
+    settings,
+    arrivals,
+    arrival => arrival,
+    (edit heap, _) => {
+      heap.set_root(0, heap.allocate())
+      40
+    },
+  )
+}
+
+fn lowest_free(report: Report) -> Size { report.lowest_free?.free else panic("no orders") }
+
+const slow_clearing = Settings { costs: Costs { clear: 50 } }
+
+test "no order waits if clearing a page fits in a lull" {
+  expect replay_bursts(Settings { costs: Costs { clear: 40 } }).waits.is_empty()
+}
+
+test "clearing that doesn't fit in a lull waits for the margin, and is dropped in the bursts" {
+  report = replay_bursts(slow_clearing)
+  expect report.waits.size == 369_398 and lowest_free(report) == 4_096
+  expect report.tally(:clear).chores == 82_410 and report.tally(:clear).dropped == 67_519
+  expect report.tally(:mark).dropped == 0 and report.tally(:sweep).dropped == 0
+}
+
+test "so does marking or sweeping" {
+  (work, costs) = each((lull.Work.mark, Costs { mark: 50 }), (lull.Work.sweep, Costs { sweep: 50 }))
+  report = replay_bursts(Settings { costs })
+  expect not report.waits.is_empty() and lowest_free(report) <= 4_096
+  expect report.tally(work).dropped * 2 > report.tally(work).chores
+}
+
+test "shorter chores keep up only if those that fit in a lull do a burst's work" {
+  (chore_units, waits, lowest) = each((32, 117_712, 4_096), (16, 0, 22_571), (8, 0, 61_391))
+  report = replay_bursts(Settings { ..slow_clearing, chore_units })
+  expect report.waits.size == waits and lowest_free(report) == lowest
+}
+
+test "a small shortfall in each lull makes orders wait in a longer stream" {
+  (chore_units, waits, lowest) = each((16, 4_951, 4_096), (8, 0, 61_391))
+  report = replay_bursts(Settings { ..slow_clearing, chore_units }, orders: 2_000_000)
+  expect report.waits.size == waits and lowest_free(report) == lowest
+}
+
+test "shorter chores make more orders wait when the lulls vary" {
+  (chore_units, waits) = each((64, 1_699), (8, 21_981))
+  settings = Settings { costs: Costs { clear: 40 }, chore_units }
+  expect replay_bursts(settings, spread: 500).waits.size == waits
+}
+
+test "chores that are too short let a burst use up the reserve" {
+  (chore_units, lowest, most_forced) = each((64, 1_570, 384), (8, 0, 83_710))
+  report = replay.run(
+    Settings { chore_units },
+    List.filled_by(200_000, i => i),
+    i => i * 40,
+    (edit heap, i) => {
+      object = heap.allocate()
+      if i < 30_000 {
+        heap.set_link(object, 0, heap.root(0))
+        heap.set_root(0, object)
+      }
+
+      40
+    },
+  )
+
+  expect lowest_free(report) == lowest
+  expect report.waits.map(wait => wait.receipt.forced).max() == most_forced
+}
