@@ -68,7 +68,7 @@ A chore is likely to fit if, of the remembered gaps that lasted longer than this
 | `pace` | 0 | The units that you trust a burst's gaps to give for each allocation, up to 2^30. With 0, the collector is never behind |
 | `forced_limit` | none | The ticks of forced chores that one order has to put up with, from 0 to the last tick. It trades free memory for a shorter wait |
 
-Size the heap for your longest burst. Once a burst reaches the reserve, delays pile up from order to order, and a cycle that spans the burst also has to trace all that was linked during it.
+Size the heap for your longest burst. Once a burst reaches the reserve, delays pile up from order to order, and a cycle that spans the burst also has to trace all that was linked during it. Size it for the objects in use too, or a replay can take minutes. See "Avoiding a cycle for every order".
 
 ## Choosing `chore_units`
 **Any kind of chore can be too long for your lulls,** since a chore isn't shortened to fit. Marking is always planned at `chore_units` units. Sweeping is planned at the unswept pages, and clearing at one page's dead objects, each up to `chore_units`. Work that doesn't fit waits for the margin, or for the collector to fall behind, and then runs in the bursts. So does work that piles up because too few chores fit in each lull.
@@ -111,9 +111,37 @@ While it's behind, a chore starts at once in any gap, with the reason `paced`, a
 `collector.work_left()` gives the work left at any time. It's the units that it would take to finish any cycle under way, to do one further cycle if one could then begin, and to clear all that's dead. An order being served counts as if it never finished. The number is exact, except that during marking the further cycle is counted as if every object that isn't free will survive.
 
 **To choose a pace,** take the idle ticks for each order inside a burst, and divide them by the slowest of the `costs` and by the allocations for each order. The demo's bursts have about 46 idle ticks and 1.3 allocations for each order, and marking costs 6, which suggests 6. Its pace of 8 holds too, since even a short gap gives `yield_units` units, though the next order then waits for them. Check your choice in a replay, where the lowest free memory should stay clear of the reserve. On the demo's million orders:
-- **Too low a pace delays many orders a little,** because chores go into short gaps sooner than they have to. A pace of 1 delays 32,685 orders, against 17,634 at 8, and none by more than 47 ticks.
+- **Too low a pace delays many orders a little,** because chores go into short gaps sooner than they have to. A pace of 1 delays 32,685 orders, against 17,634 at 8, and none by more than 47 ticks. With more objects in use it can also make a replay very slow, as the next section says.
 - **Too high a pace starts too late.** At 32 a burst reaches the reserve, and the longest delay is 43,403.
 - **No pace helps if the gaps can't hold the work.** A long enough burst then reaches the reserve anyway, so it takes a larger heap or fewer allocations.
+
+## Avoiding a cycle for every order
+**A replay can take minutes if a finished cycle still leaves the collector within the margin, or behind.** It then runs another after every order that allocates or unlinks anything, if the gap that follows is long enough. Each cycle traces all the objects in use, and that takes real time even when no order waits. The cycles aren't put off, because that could make an order wait.
+
+Here the heap holds a queue, and each of 200,000 orders, a million ticks apart, adds one object and drops one. No order waits in any of these.
+
+| Objects in use | `pace` | Cycles | Real time |
+|-|-|-|-|
+| 61,000 | 0 | 455 | Under a second |
+| 61,500 | 0 | One for each order | 1.5 to 2.5 minutes |
+| 32,000 | 2 | 49 | Under a second |
+| 32,000 | 1 | One for each order | 1 to 1.5 minutes |
+
+**To see it coming,** replay the first part of a stream, up to a little after the heap has filled, and count the cycles. That's the ticks in `tally(:sweep)`, divided by `pages` times the `sweep` cost. There should be about one for each `collect_after` allocations. They come more and more often as the objects in use near the point where there's one for every order.
+
+**To avoid it,** let *peak* be the most objects that you ever have in use, plus `collect_after`. Choose `pages` and `pace` so that
+
+    room = 64 × pages − peak − reserve − margin
+    room ≥ 0
+    pace × room > peak + pages + roots    (unless the pace is 0)
+
+A finished cycle then leaves `collect_after` allocations before the collector can be hurried into the next. That's only a minimum, and your longest burst needs room too. If it takes a higher pace than your bursts can give, add pages instead, since too high a pace starts too late. With the other settings at their defaults:
+
+| `pace` | Most objects in use that meet those conditions | A cycle for every order from about |
+|-|-|-|
+| 0 | 57,344 | 61,440 |
+| 1 | 26,103 | 30,200 |
+| 2 | 36,517 | 40,600 |
 
 ## The demo
 demo/ is a matching engine with its order book on this heap. `stet build demo/main.stet -o tmp/demo && tmp/demo` replays one stream under four policies, and then lists the chores and the longest waits of "predicted gaps". "paced" is the same with a pace of 8. It takes `--orders N` and `--seed N`.
@@ -177,7 +205,7 @@ An object is *reachable* if the order being served has made or unlinked it, or i
 - **How much the work left counts for the further cycle** during marking. It's compared with doing all the work on a copy of the heap.
 - **Proper use doesn't panic** when reading, storing or allocating, and a Ref to a collected object stays dead after its cell is used again.
 - **The split of a delay** into its three parts, and a report's list of waits, totals, tallies and lowest free memory.
-- **The figures for choosing `chore_units`.**
+- **The figures for choosing `chore_units`, and the conditions that avoid a cycle for every order.** Those are tried on queues, with random settings. The real times were measured by hand.
 - **The demo's figures,** by default and with a million orders.
 - **Any failure of a replay can be caught at the call,** from another project, and comes through unchanged.
 - **The example above** works in another project, and Refs can be compared there.

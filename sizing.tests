@@ -1,7 +1,7 @@
 // The figures behind README.md's advice on choosing settings. They use only the public interface.
 
 import random
-import ./lull { Costs, Settings, Ticks }
+import ./lull { Costs, Layout, Settings, Ticks }
 import ./replay { Report }
 
 // Bursts of 50 orders, 100 ticks apart. Each is followed by 3,000 ticks more, give or take
@@ -84,4 +84,86 @@ test "chores that are too short let a burst use up the reserve" {
 
   expect lowest_free(report) == lowest
   expect report.waits.map(wait => wait.receipt.forced).max() == most_forced
+}
+
+// The first order makes a queue of `length` objects. Each of `orders` more, a million ticks apart,
+// adds one and drops one. Root 0 is the queue's front, and root 1 its back.
+fn replay_queue(settings: Settings, length: Size, orders: Size) -> Report {
+  arrivals = List.filled_by(orders + 1, i => i * 1_000_000)
+  replay.run(
+    settings,
+    arrivals,
+    arrival => arrival,
+    (edit heap, arrival) => {
+      for _ in 0..if arrival == 0 { length } else { 1 } {
+        object = heap.allocate()
+        if heap.root(1) is some(back) {
+          heap.set_link(back, 0, object)
+        } else {
+          heap.set_root(0, object)
+        }
+
+        heap.set_root(1, object)
+      }
+
+      if arrival > 0 and heap.root(0) is some(front) { heap.set_root(0, heap.link(front, 0)) }
+      40
+    },
+  )
+}
+
+// How many cycles a replay ran, as README.md says to count them.
+fn cycles(settings: Settings, report: Report) -> Int {
+  sweeping = report.tally(:sweep)
+  (sweeping.optional_ticks + sweeping.forced_ticks) / (settings.layout.pages * settings.costs.sweep)
+}
+
+test "a collector that a cycle leaves within the margin, or behind, runs one in every gap" {
+  (length, pace) = each((61_440, 0), (61_500, 0), (30_200, 1), (32_000, 1), (40_613, 2))
+  settings = Settings { pace }
+  report = replay_queue(settings, length, orders: 100)
+  expect cycles(settings, report) == 100 and report.waits.is_empty()
+}
+
+test "cycles come more often as that point gets nearer" {
+  (length, pace, expected) = each((32_000, 2, 49), (61_000, 0, 455))
+  settings = Settings { pace }
+  expect cycles(settings, replay_queue(settings, length, orders: 200_000)) == expected
+}
+
+// The most objects in use that meet both of README.md's conditions.
+fn most_in_use(settings: Settings) -> Int {
+  layout = settings.layout
+  var in_use = 0
+  loop {
+    peak = in_use + 1 + settings.collect_after
+    room = layout.pages * 64 - peak - settings.reserve - settings.margin
+    if room < 0
+        or (settings.pace > 0 and settings.pace * room <= peak + layout.pages + layout.roots) {
+      return in_use
+    }
+
+    in_use += 1
+  }
+}
+
+test "README.md's limits for the default settings follow from its conditions" {
+  expect [0, 1, 2].map(pace => most_in_use(Settings { pace })) == [57_344, 26_103, 36_517]
+}
+
+test "a heap that's sized as README.md says runs no more cycles than `collect_after` asks for" (
+  seed: u32,
+) {
+  var rng = random.new(seed)
+  settings = Settings {
+    layout: Layout { pages: rng.between(12, 30), roots: u32(rng.between(2, 40)) },
+    reserve: rng.below(64),
+    margin: rng.below(64),
+    collect_after: rng.between(1, 100),
+    pace: rng.below(5),
+  }
+
+  // The first order calls for a cycle, and so does each `collect_after` of those after it.
+  report = replay_queue(settings, most_in_use(settings), orders: 300)
+  expect cycles(settings, report) == 1 + 299 / settings.collect_after
 }
