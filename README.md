@@ -73,7 +73,7 @@ Size the heap for your longest burst. Once a burst reaches the reserve, delays p
 ## Choosing `chore_units`
 **Any kind of chore can be too long for your lulls,** since a chore isn't shortened to fit. Marking is always planned at `chore_units` units. Sweeping is planned at the unswept pages, and clearing at one page's dead objects, each up to `chore_units`. Work that doesn't fit waits for the margin, or for the collector to fall behind, and then runs in the bursts. So does work that piles up because too few chores fit in each lull.
 
-**To see it in a report,** look for a `lowest_free` that has come down to `reserve + margin`, though the heap has room. The kind of work to blame has many `dropped` chores in its `tally`, or with a pace, many `paced` ones. A chore of `yield_units` or fewer is never dropped, so then go by the waits' `overrun`.
+**To see it in a report,** look for a `lowest_free` that has come down to `reserve + margin`, though the heap has room. The kind of work to blame has many `dropped` chores in its `tally`. With a pace, free memory stops falling sooner, and many of those chores are `paced`. A chore of `yield_units` or fewer is never dropped, so then go by the waits' `overrun`.
 
 Take a million orders, 100 ticks apart with 3,000 more after every 50, each of which replaces one object in 40 ticks. With a `clear` cost of 40 none waits. With 50, a page takes 3,200 ticks to clear, and each burst leaves 50 objects:
 

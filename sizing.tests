@@ -40,7 +40,14 @@ test "clearing that doesn't fit in a lull waits for the margin, and is dropped i
   expect report.tally(:mark).dropped == 0 and report.tally(:sweep).dropped == 0
 }
 
-test "so does marking or sweeping" {
+test "with a pace, it waits until the collector is behind instead" {
+  report = replay_bursts(Settings { ..slow_clearing, pace: 8 })
+  expect not report.waits.is_empty() and lowest_free(report) > 4_096
+  expect report.tally(:clear).paced * 2 > report.tally(:clear).chores
+  expect report.tally(:clear).dropped * 2 > report.tally(:clear).chores
+}
+
+test "marking or sweeping that doesn't fit in a lull waits for the margin too" {
   (work, costs) = each((lull.Work.mark, Costs { mark: 50 }), (lull.Work.sweep, Costs { sweep: 50 }))
   report = replay_bursts(Settings { costs })
   expect not report.waits.is_empty() and lowest_free(report) <= 4_096
