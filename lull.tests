@@ -1,30 +1,13 @@
 import random
+import ./helpers { make_objects, one_page, serve }
 import ./plain_graph { Graph }
 import ./plain_schedule { Schedule, work_left_by_trial }
 
-fn one_page(reserve: Size) -> Settings {
-  Settings { layout: Layout { pages: 1, roots: 1 }, reserve }
-}
-
-// Serves an order that makes some garbage, and takes 10 ticks.
-fn Collector.litter(edit self, arrival: Ticks, objects: Int) -> Receipt {
-  @begin(arrival)
-  for _ in 0..objects { _ = @allocate() }
-  @finish(10)
-}
-
-// Puts a new object at the front of the list that root 0 leads to.
-fn Collector.keep_one(edit self) {
-  object = @allocate()
-  @set_link(object, 0, @root(0))
-  @set_root(0, object)
-}
-
 test "work is forced from the reserve down, one chore for each allocation" {
-  var collector = Collector.new(one_page(reserve: 8))
-  expect collector.litter(0, 56).delay() == 0 and collector.free() == 8
+  var collector = Collector.new(Settings { ..one_page, reserve: 8 })
+  expect serve(edit collector, 0, 56).delay() == 0 and collector.free() == 8
 
-  receipt = collector.litter(0, 4)
+  receipt = serve(edit collector, 0, 4)
   expect collector.chores == [
     Chore { work: :mark, reason: :forced, start: 10, end: 22, units: 2, free: 8 },
     Chore { work: :sweep, reason: :forced, start: 22, end: 26, units: 1, free: 7 },
@@ -35,37 +18,37 @@ test "work is forced from the reserve down, one chore for each allocation" {
 }
 
 test "with nothing free, an allocation waits for a whole cycle" {
-  var collector = Collector.new(one_page(reserve: 0))
-  _ = collector.litter(0, 64)
-  _ = collector.litter(0, 1)
+  var collector = Collector.new(Settings { ..one_page, reserve: 0 })
+  _ = serve(edit collector, 0, 64)
+  _ = serve(edit collector, 0, 1)
   expect collector.chores.map(chore => chore.work) == [:mark, :sweep, :clear]
 }
 
 test "memory runs out only when every object is in use, and comes back when they aren't" {
   forced_limit: Ticks? = each(none, 0, 13)
-  var collector = Collector.new(Settings { ..one_page(reserve: each(0, 8, 63)), forced_limit })
+  var collector = Collector.new(Settings { ..one_page, reserve: each(0, 8, 63), forced_limit })
   for _ in 0..63 {
     collector.begin(0)
     _ = collector.allocate()
     _ = collector.finish(1)
     collector.begin(0)
-    collector.keep_one()
+    make_objects(edit collector, 1, kept: 1)
     _ = collector.finish(1)
   }
 
   collector.begin(0)
-  collector.keep_one()
+  make_objects(edit collector, 1, kept: 1)
   expect collector.allocate() fails OutOfMemory {}
 
   // The order could still be using what it has unlinked.
   collector.set_root(0, none)
   expect collector.allocate() fails OutOfMemory {}
   _ = collector.finish(1)
-  expect collector.litter(0, 64) succeeds
+  expect serve(edit collector, 0, 64) succeeds
 }
 
 test "garbage that an order stores in other garbage doesn't make its memory run out" {
-  var collector = Collector.new(Settings { ..one_page(reserve: 0), yield_units: 1 })
+  var collector = Collector.new(Settings { ..one_page, reserve: 0, yield_units: 1 })
   collector.begin(0)
   (a, b) = (collector.allocate(), collector.allocate())
   _ = collector.finish(1)
@@ -79,9 +62,9 @@ test "garbage that an order stores in other garbage doesn't make its memory run 
 
 test "an order that's out of order is refused, and the next one is served" {
   var collector = Collector.new()
-  _ = collector.litter(50, 1)
+  _ = serve(edit collector, 50, 1)
   expect collector.begin(49) fails :out_of_order(49, 50)
-  expect collector.litter(50, 1).finished() == 70
+  expect serve(edit collector, 50, 1).finished() == 70
 }
 
 // Serves orders from just before the end of time. The last forces one long cycle after another.
@@ -95,7 +78,7 @@ fn outlast_the_clock() {
   })
 
   collector.begin(ticks.last_tick - 1)
-  collector.keep_one()
+  make_objects(edit collector, 1, kept: 1)
   _ = collector.finish(1)
   collector.begin(ticks.last_tick)
   for _ in 0..8000 {
@@ -122,12 +105,12 @@ const roomy = Settings {
 
 // Serves an order that arrives `gap` ticks after the last one finished.
 fn Collector.after_gap(edit self, gap: Ticks, objects: Int) -> Receipt {
-  @litter(@now() + gap, objects)
+  serve(edit self, @now() + gap, objects)
 }
 
 fn trained(settings: Settings, gaps: [Ticks]) -> Collector {
   var collector = Collector.new(settings)
-  _ = collector.litter(0, 0)
+  _ = serve(edit collector, 0, 0)
   for gap in gaps { _ = collector.after_gap(gap, 0) }
   collector
 }

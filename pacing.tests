@@ -1,48 +1,22 @@
 // Worked cases of pacing and of seeing what it bought, on one page. They use only the public
 // interface.
 
-import ./lull { Chore, Collector, Layout, Receipt, Settings, Ticks, Work }
+import ./helpers { after_one_order, one_page, serve }
+import ./lull { Chore, Collector, Settings, Work }
 import ./replay { LowPoint, Report, Tally }
 
-const one_page = Settings {
-  layout: Layout { pages: 1, links: 1, words: 1, roots: 1 },
-  reserve: 4,
-  margin: 11,
-  collect_after: 1000,
-  pace: 1,
-}
-
-// Serves an order that makes some objects, chains the first `kept` from the root, and takes 10
-// ticks.
-fn serve(edit collector: Collector, arrival: Ticks, made: Int, kept: Int = 0) -> Receipt {
-  collector.begin(arrival)
-  for index in 0..made {
-    object = collector.allocate()
-    if index < kept {
-      collector.set_link(object, 0, collector.root(0))
-      collector.set_root(0, object)
-    }
-  }
-
-  collector.finish(10)
-}
-
-fn after_one_order(made: Int, kept: Int, settings: Settings = one_page) -> Collector {
-  var collector = Collector.new(settings)
-  _ = serve(edit collector, 0, made, kept)
-  collector
-}
+const pacing = Settings { ..one_page, margin: 11, collect_after: 1000, pace: 1 }
 
 test "a collector whose work just matches its pace isn't behind" {
-  expect Collector.new(one_page).work_left() == 0
-  var collector = after_one_order(made: 23, kept: 5)
+  expect Collector.new(pacing).work_left() == 0
+  var collector = after_one_order(pacing, made: 23, kept: 5)
   expect collector.work_left() == 26 and collector.free() == 41
   collector.begin(1000)
   expect collector.chores.is_empty()
 }
 
 test "a collector that's behind starts at once, and predicts again when it has caught up" {
-  var collector = after_one_order(made: 24, kept: 5), report = Report.new()
+  var collector = after_one_order(pacing, made: 24, kept: 5), report = Report.new()
   expect collector.work_left() == 27 and collector.free() == 40
   receipt = serve(edit collector, 1000, 0)
   expect collector.chores == [
@@ -58,13 +32,13 @@ test "a collector that's behind starts at once, and predicts again when it has c
 }
 
 test "with a pace of 0, the collector is never behind" {
-  var collector = after_one_order(made: 24, kept: 5, Settings { ..one_page, pace: 0 })
+  var collector = after_one_order(Settings { ..pacing, pace: 0 }, made: 24, kept: 5)
   collector.begin(1000)
   expect collector.chores.is_empty() and collector.work_left() == 27
 }
 
 test "a paced chore yields" {
-  var collector = after_one_order(made: 24, kept: 24)
+  var collector = after_one_order(pacing, made: 24, kept: 24)
   collector.begin(20)
   dropped = Chore { work: :mark, reason: :paced, start: 10, end: 58, units: 8, free: 40 }
   expect collector.chores == [Chore { ..dropped, was_dropped: true }]
@@ -79,13 +53,13 @@ test "a paced chore yields" {
 }
 
 test "a paced chore doesn't start on the tick that an order arrives" {
-  var collector = after_one_order(made: 24, kept: 24)
+  var collector = after_one_order(pacing, made: 24, kept: 24)
   expect serve(edit collector, 10, 1).delay() == 0 and collector.chores.is_empty()
 }
 
 test "a chore is paced just above the margin, and urgent within it" {
   (made, reason, end) = each((48, lull.Reason.paced, 185), (49, lull.Reason.urgent, 188))
-  var collector = after_one_order(made, kept: 5)
+  var collector = after_one_order(pacing, made, kept: 5)
   collector.begin(1000)
   expect collector.chores.map(chore => (chore.work, chore.start, chore.end))
     == [(Work.mark, 10, 52), (Work.sweep, 52, 56), (Work.clear, 56, end)]
@@ -94,13 +68,13 @@ test "a chore is paced just above the margin, and urgent within it" {
 
 test "the highest pace and the widest margin don't overflow" {
   margin = each(0, 1 << 56)
-  var collector = after_one_order(made: 24, kept: 5, Settings { ..one_page, margin, pace: 1 << 30 })
+  var collector = after_one_order(Settings { ..pacing, margin, pace: 1 << 30 }, made: 24, kept: 5)
   collector.begin(1000)
   expect collector.chores.size == if margin == 0 { 0 } else { 3 }
 }
 
 test "the lowest free memory may be in the middle of an order" {
-  var collector = Collector.new(one_page), report = Report.new()
+  var collector = Collector.new(pacing), report = Report.new()
   first = serve(edit collector, 0, 60)
   report.add(first, collector.chores)
   second = serve(edit collector, 10, 3)
@@ -112,7 +86,7 @@ test "the lowest free memory may be in the middle of an order" {
 }
 
 test "a percentile counts the orders that weren't delayed" {
-  var collector = Collector.new(one_page), report = Report.new()
+  var collector = Collector.new(pacing), report = Report.new()
   for (arrival, made) in [(0, 60), (10, 3)] {
     receipt = serve(edit collector, arrival, made)
     report.add(receipt, collector.chores)
@@ -124,13 +98,13 @@ test "a percentile counts the orders that weren't delayed" {
 
 test "what a chore frees while it yields is free by the time that the order is taken up" {
   // Clearing starts at 56 with 16 free, and first looks for an order after 8 objects.
-  var collector = after_one_order(made: 48, kept: 5)
+  var collector = after_one_order(pacing, made: 48, kept: 5)
   receipt = serve(edit collector, 57, 0)
   expect receipt.overrun == 23 and receipt.lowest_free == 24
 }
 
 test "an order that ran out of memory had none free" {
-  var collector = Collector.new(one_page)
+  var collector = Collector.new(pacing)
   expect serve(edit collector, 0, 65) fails lull.OutOfMemory {}
   expect collector.finish(10).lowest_free == 0
 }

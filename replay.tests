@@ -1,7 +1,6 @@
 import random
+import ./helpers { Order, make_objects, replay_orders, replay_replacements }
 import ./lull { Costs, Layout, OutOfMemory }
-
-data Order { arrival: Ticks, objects: Int }
 
 const small = Settings {
   layout: Layout { pages: 1, roots: 9 },
@@ -13,14 +12,9 @@ const small = Settings {
   yield_units: 2,
 }
 
-fn litter(edit collector: Collector, order: Order) -> Ticks {
-  for _ in 0..order.objects { _ = collector.allocate() }
-  5
-}
-
+// Each order is its arrival and how much garbage it makes, and takes 5 ticks.
 fn replay(stream: [(Ticks, Int)]) -> Report {
-  orders = stream.map(((arrival, objects)) => Order { arrival, objects })
-  run(small, orders, order => order.arrival, litter)
+  replay_orders(small, stream.map(((arrival, made)) => Order { arrival, made, service: 5 }))
 }
 
 test "the report names each order that waited, and for how long" {
@@ -47,17 +41,8 @@ test "of the orders that tie for the lowest free memory, the report names the fi
 }
 
 test "two waits in README.md's 20,000 orders show only above 999,900 parts per million" {
-  arrivals = List.filled_by(20_000, i => i * 100 + i / 50 * 3_000 - i / 500 * 2_700)
-  report = run(
-    Settings {},
-    arrivals,
-    arrival => arrival,
-    (edit heap, _) => {
-      heap.set_root(0, heap.allocate())
-      40
-    },
-  )
-
+  arrivals: List<Ticks> = List.filled_by(20_000, i => i * 100 + i / 50 * 3_000 - i / 500 * 2_700)
+  report = replay_replacements(Settings {}, arrivals)
   expect report.waits.map(wait => wait.receipt.delay()) == [12, 12]
   expect report.delay_percentile(999_900) == 0 and report.delay_percentile(999_901) == 12
 }
@@ -83,16 +68,17 @@ test "any stream's report has each order that finished late, and each chore" (se
   var late = List<(Size, Int)>(), arrival = 0, undisturbed = 0, lows = List<Size>()
   for index in 0..100 {
     arrival += rng.below(30)
-    orders.push(Order { arrival, objects: rng.below(12) })
+    (made, service) = (rng.below(12), 5)
+    orders.push(Order { arrival, made, service })
     collector.begin(arrival)
-    service = litter(edit collector, orders[index])
+    make_objects(edit collector, made)
     lows.push(collector.finish(service).lowest_free)
     chores.extend(collector.chores)
     undisturbed = max(undisturbed, arrival) + service
     if collector.now() != undisturbed { late.push((index, collector.now() - undisturbed)) }
   }
 
-  report = run(settings, orders, order => order.arrival, litter)
+  report = replay_orders(settings, orders)
   expect report.waits.map(wait => (wait.order, wait.receipt.delay())) == late
   expect report.total_delay() == late.sum(((_, delay)) => delay)
   expect report.longest_delay() == (late.map(((_, delay)) => delay).max() else 0)

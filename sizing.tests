@@ -1,11 +1,12 @@
 // The figures behind README.md's advice on choosing settings. They use only the public interface.
 
 import random
+import ./helpers { Order, replay_orders, replay_replacements }
 import ./lull { Costs, Layout, Settings, Ticks }
 import ./replay { Report }
 
 // Bursts of 50 orders, 100 ticks apart. Each is followed by 3,000 ticks more, give or take
-// `spread`. Each order replaces the one object that's kept.
+// `spread`.
 fn replay_bursts(settings: Settings, orders: Size = 1_000_000, spread: Size = 0) -> Report {
   var rng = random.new(1), arrivals = List<Ticks>(), next = 0
   for order in 1..=orders {
@@ -14,15 +15,7 @@ fn replay_bursts(settings: Settings, orders: Size = 1_000_000, spread: Size = 0)
     if order % 50 == 0 { next += 3_000 + rng.between(-spread, spread) }
   }
 
-  replay.run(
-    settings,
-    arrivals,
-    arrival => arrival,
-    (edit heap, _) => {
-      heap.set_root(0, heap.allocate())
-      40
-    },
-  )
+  replay_replacements(settings, arrivals)
 }
 
 fn lowest_free(report: Report) -> Size { report.lowest_free?.free else panic("no orders") }
@@ -74,21 +67,14 @@ test "shorter chores make more orders wait when the lulls vary" {
 
 test "chores that are too short let a burst use up the reserve" {
   (chore_units, lowest, most_forced) = each((64, 1_570, 384), (8, 0, 83_710))
-  report = replay.run(
-    Settings { chore_units },
-    List.filled_by(200_000, i => i),
-    i => i * 40,
-    (edit heap, i) => {
-      object = heap.allocate()
-      if i < 30_000 {
-        heap.set_link(object, 0, heap.root(0))
-        heap.set_root(0, object)
-      }
+  orders = List.filled_by(200_000, i => Order {
+    arrival: i * 40,
+    made: 1,
+    kept: if i < 30_000 { 1 } else { 0 },
+    service: 40,
+  })
 
-      40
-    },
-  )
-
+  report = replay_orders(Settings { chore_units }, orders)
   expect lowest_free(report) == lowest
   expect report.waits.map(wait => wait.receipt.forced).max() == most_forced
 }

@@ -1,11 +1,12 @@
-// A caller catches a replay's failure at the call. import.sh runs these again from another package.
+// A caller catches a replay's failure at the call. import.sh runs these again from another package,
+// so they can't use helpers.tests.
 
 import lull { Collector, Layout, OutOfMemory, Settings, Ticks, TimeError }
 import random
 import lull/replay
 
 const last_tick = (1 << 62) - 1
-const one_page = Settings { layout: Layout { pages: 1 }, reserve: 4 }
+const tiny_heap = Settings { layout: Layout { pages: 1 }, reserve: 4 }
 
 // A handler's own failure.
 data Rejected { arrival: Ticks }
@@ -55,7 +56,7 @@ test "an order at the last tick is caught" {
 
 test "a catch of any failure gets a full heap" {
   _ = replay.run(
-    one_page,
+    tiny_heap,
     [0],
     at => at,
     (edit heap, _) => {
@@ -98,13 +99,13 @@ type Outcome = served(Size) | bad_time(TimeError) | full | rejected(Ticks)
 
 // This runs a replay of its own, so it shares every type of failure that a replay may come to have.
 // Such a handler is the hardest for a catch to compile with.
-fn serve(edit heap: Collector, order: Order) -> Ticks {
+fn do_job(edit heap: Collector, order: Order) -> Ticks {
   match order.job {
     :allocate => _ = heap.allocate()
     :fill_the_heap => for _ in 0..65 { _ = heap.allocate() }
     :reject => fail Rejected { arrival: order.arrival }
     :outlast_the_clock => return last_tick
-    :replay_backwards => _ = replay.run(one_page, [2, 1], at => at, (edit _inner, _) => 40)
+    :replay_backwards => _ = replay.run(tiny_heap, [2, 1], at => at, (edit _inner, _) => 40)
   }
 
   40
@@ -128,7 +129,7 @@ fn first_failure(orders: [Order]) -> Outcome {
 }
 
 fn catch_any(orders: [Order]) -> Outcome {
-  report = replay.run(one_page, orders, order => order.arrival, serve) catch e {
+  report = replay.run(tiny_heap, orders, order => order.arrival, do_job) catch e {
     return match e {
       TimeError(error) => :bad_time(error)
       OutOfMemory(_) => :full
@@ -140,16 +141,16 @@ fn catch_any(orders: [Order]) -> Outcome {
 }
 
 fn catch_time_error(orders: [Order]) -> TimeError? {
-  _ = replay.run(one_page, orders, order => order.arrival, serve) catch TimeError(e) { return e }
+  _ = replay.run(tiny_heap, orders, order => order.arrival, do_job) catch TimeError(e) { return e }
   none
 }
 
 fn catch_out_of_order(orders: [Order]) -> TimeError? {
   _ = replay.run(
-    one_page,
+    tiny_heap,
     orders,
     order => order.arrival,
-    serve,
+    do_job,
   ) catch :out_of_order(at, previous) {
     return TimeError.out_of_order(at, previous)
   }
