@@ -1,10 +1,25 @@
 // The settings and the orders that several files of tests share.
 
-import ./lull { Collector, Layout, Reason, Receipt, Settings, Ticks, Work }
+import ./lull { Collector, Costs, Layout, Reason, Receipt, Settings, Ticks, Work }
 import ./replay { Report }
 
 // The whole heap is within the default margin, so every optional chore is urgent.
 pub const one_page = Settings { layout: Layout { pages: 1, roots: 1 }, reserve: 4 }
+
+// The same heap, with a margin that leaves room to be behind. Only the pace or the margin makes a
+// cycle due.
+pub const pacing = Settings { ..one_page, margin: 11, collect_after: 1000, pace: 1 }
+
+// Marking an empty graph takes 100 ticks, and a cycle is due after any allocation.
+pub const slow_marking = Settings {
+  layout: Layout { pages: 1, roots: 9 },
+  costs: Costs { mark: 10, sweep: 1, clear: 1 },
+  reserve: 4,
+  margin: 0,
+  collect_after: 1,
+  chore_units: 10,
+  yield_units: 2,
+}
 
 // Makes some objects. The first `kept` go on the front of the list that root 0 leads to, and the
 // others are garbage.
@@ -52,6 +67,11 @@ pub fn replay_orders(settings: Settings, orders: [Order]) -> Report {
       order.service
     },
   )
+}
+
+// Replays orders of 5 ticks with `slow_marking`. Each is its arrival and how much garbage it makes.
+pub fn replay_garbage(stream: [(Ticks, Int)]) -> Report {
+  replay_orders(slow_marking, stream.map(((arrival, made)) => Order { arrival, made, service: 5 }))
 }
 
 // Replays orders like those of README.md's example. Each replaces the one object that's kept, and

@@ -1,11 +1,8 @@
-// Worked cases of pacing and of seeing what it bought, on one page. They use only the public
-// interface.
+// Worked cases of pacing, and of the work left that it goes by.
 
-import ./helpers { after_one_order, one_page, serve }
+import ./helpers { after_one_order, pacing, serve }
 import ./lull { Chore, Collector, Settings, Work }
-import ./replay { LowPoint, Report, Tally }
-
-const pacing = Settings { ..one_page, margin: 11, collect_after: 1000, pace: 1 }
+import ./replay { Report, Tally }
 
 test "a collector whose work just matches its pace isn't behind" {
   expect Collector.new(pacing).work_left() == 0
@@ -71,40 +68,4 @@ test "the highest pace and the widest margin don't overflow" {
   var collector = after_one_order(Settings { ..pacing, margin, pace: 1 << 30 }, made: 24, kept: 5)
   collector.begin(1000)
   expect collector.chores.size == if margin == 0 { 0 } else { 3 }
-}
-
-test "the lowest free memory may be in the middle of an order" {
-  var collector = Collector.new(pacing), report = Report.new()
-  first = serve(edit collector, 0, 60)
-  report.add(first, collector.chores)
-  second = serve(edit collector, 10, 3)
-  report.add(second, collector.chores)
-  expect collector.chores.map(chore => chore.work) == [:mark, :sweep, :clear]
-  expect second.delay() == 196 and collector.free() == 61
-  expect first.lowest_free == 4 and second.lowest_free == 2
-  expect report.lowest_free == LowPoint { order: 1, free: 2 }
-}
-
-test "a percentile counts the orders that weren't delayed" {
-  var collector = Collector.new(pacing), report = Report.new()
-  for (arrival, made) in [(0, 60), (10, 3)] {
-    receipt = serve(edit collector, arrival, made)
-    report.add(receipt, collector.chores)
-  }
-
-  expect report.delay_percentile(1) == 0 and report.delay_percentile(500_000) == 0
-  expect report.delay_percentile(500_001) == 196 and report.delay_percentile(1_000_000) == 196
-}
-
-test "what a chore frees while it yields is free by the time that the order is taken up" {
-  // Clearing starts at 56 with 16 free, and first looks for an order after 8 objects.
-  var collector = after_one_order(pacing, made: 48, kept: 5)
-  receipt = serve(edit collector, 57, 0)
-  expect receipt.overrun == 23 and receipt.lowest_free == 24
-}
-
-test "an order that ran out of memory had none free" {
-  var collector = Collector.new(pacing)
-  expect serve(edit collector, 0, 65) fails lull.OutOfMemory {}
-  expect collector.finish(10).lowest_free == 0
 }
