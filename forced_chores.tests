@@ -1,6 +1,6 @@
 // The chores that an allocation forces, when there's no limit on them.
 
-import ./helpers { one_page, serve }
+import ./helpers { chores_for, one_page, serve }
 import ./lull { Chore, Collector, Settings }
 
 test "work is forced from the reserve down, one chore for each allocation" {
@@ -22,4 +22,17 @@ test "with nothing free, an allocation waits for a whole cycle" {
   _ = serve(edit collector, 0, 64)
   _ = serve(edit collector, 0, 1)
   expect collector.chores.map(chore => chore.work) == [:mark, :sweep, :clear]
+}
+
+test "garbage that was live a moment ago is dead once an allocation has forced marking" {
+  var collector = Collector.new(Settings { ..one_page, reserve: 63 })
+  collector.begin(0)
+  garbage = collector.allocate()
+  _ = collector.finish(10)
+
+  collector.begin(10)
+  expect collector.is_live(garbage)
+  _ = collector.allocate()
+  expect chores_for(collector, :forced) == [(:mark, 10, 22)]
+  expect not collector.is_live(garbage) and collector.free() == 62
 }

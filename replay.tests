@@ -1,7 +1,7 @@
 // A report's waits, totals and tallies, and how a replay fails.
 
-import ./helpers { replay_garbage }
-import ./lull { OutOfMemory }
+import ./helpers { Order, replay_garbage, replay_orders }
+import ./lull { Costs, Layout, OutOfMemory }
 import ./random_helpers { any_replay }
 
 test "the report names each order that waited, and for how long" {
@@ -19,6 +19,21 @@ test "the report names each order that waited, and for how long" {
 test "an empty stream has no waits" {
   report = replay_garbage([])
   expect report.orders == 0 and report.total_delay() == 0 and report.longest_delay() == 0
+}
+
+test "the total delay may be more than an Int holds" {
+  settings = Settings {
+    layout: Layout { pages: 1, roots: 1 << 22 },
+    costs: Costs { mark: 1 << 30 },
+    reserve: 63,
+    chore_units: 1 << 30,
+  }
+
+  orders = List.filled_by(4_097, i => Order { arrival: 0, made: if i < 2 { 1 } else { 0 } })
+  report = replay_orders(settings, orders)
+  expect report.waits.size == 4_096
+  expect report.waits.all(wait => wait.receipt.delay() == 4_503_600_701_112_320)
+  expect report.total_delay() == 18_446_748_471_756_062_720
 }
 
 test "a replay fails on a stream that's out of order, or that fills the heap" {
