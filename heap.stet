@@ -70,7 +70,7 @@ pub type Heap {
   pub readonly may_have_garbage: Bool = false,
 }
   claim @pages.size == @layout.pages and @roots.size == @layout.roots
-  claim @memory.size == @layout.pages * 64 * (1 + @layout.links + @layout.words)
+  claim @memory.size == @layout.pages * objects_per_page * (1 + @layout.links + @layout.words)
   claim 0 <= @allocated_before_cycle <= @allocated
 
   // Only `work` collects, so nothing can hide from whoever counts its units.
@@ -91,7 +91,9 @@ fn first_cell(page: u32, cells: u64) -> u32 {
 fn Page.free_cells(self) -> u64 { ~(@used | @dirty) }
 
 pub fn Heap.new(layout: Layout) -> Heap {
-  claim result.is_sound() and result.layout == layout and result.free == layout.pages * 64
+  claim result.is_sound()
+    and result.layout == layout
+    and result.free == layout.pages * objects_per_page
 
   open_pages = List.filled_by(layout.pages, i => u32(layout.pages - 1 - i))
   pages = List.filled(layout.pages, Page {})
@@ -180,7 +182,9 @@ pub fn Heap.set_root(edit self, index: Int, target: Ref?) {
   proof still_reachable(old self, self)
   proof recount(old @pages, @pages, 0)
   proof recount_live(old self, self, 0)
-  proof if link != 0 and @graph().starts_at(link - 1) { starts_are_reached(@graph(), link - 1) }
+  proof if link != no_link and @graph().starts_at(link - 1) {
+    starts_are_reached(@graph(), link - 1)
+  }
 }
 
 pub fn Heap.link(self, object: Ref, index: Int) -> Ref? {
@@ -205,7 +209,9 @@ pub fn Heap.set_link(edit self, object: Ref, index: Int, target: Ref?) {
   proof still_reachable(old self, self)
   proof recount(old @pages, @pages, 0)
   proof recount_live(old self, self, 0)
-  proof if link != 0 and @graph().starts_at(link - 1) { starts_are_reached(@graph(), link - 1) }
+  proof if link != no_link and @graph().starts_at(link - 1) {
+    starts_are_reached(@graph(), link - 1)
+  }
 }
 
 pub fn Heap.word(self, object: Ref, index: Int) -> Int {
@@ -244,7 +250,7 @@ pub fn Heap.release(edit self) {
       page.held == 0 or page.held == (old @pages)[index].held
     }
 
-    invariant every done in 0..at { @pages[@held[done] / 64].held == 0 }
+    invariant every done in 0..at { @pages[@held[done] / objects_per_page].held == 0 }
 
     @pages[page_of(cell)].held = 0
   }
@@ -449,7 +455,11 @@ fn Heap.sweep_one(edit self) {
   page.marked = 0
   prove every cell in 0..@cells() {
     @bits(cell)
-      == if cell / 64 == @next_page { (old self).bits(cell).swept() } else { (old self).bits(cell) }
+      == if cell / objects_per_page == @next_page {
+        (old self).bits(cell).swept()
+      } else {
+        (old self).bits(cell)
+      }
   } by {
     unfold bits_at(@pages, cell)
     unfold bits_at(old @pages, cell)
@@ -482,7 +492,7 @@ fn Heap.clear_one(edit self, index: u32) {
   page.dirty &= ~bit_of(cell)
   if page.dirty == 0 { @dirty_pages.pop() }
   @free += 1
-  prove cell / 64 == index and (old self).bits(cell).is_dirty
+  prove cell / objects_per_page == index and (old self).bits(cell).is_dirty
   prove every other in 0..@cells() {
     @bits(other)
       == if other == cell {
@@ -506,7 +516,7 @@ fn Heap.clear_one(edit self, index: u32) {
 
 fn Heap.note_store(edit self, old_link: Int, new_link: Int) {
   proved require @is_live_link(old_link) and @is_live_link(new_link)
-  spec marks = new_link != 0 and old @phase is :marking
+  spec marks = new_link != no_link and old @phase is :marking
   claim identical(self, Heap {
     ..old self,
     pages: @pages,
@@ -528,7 +538,7 @@ fn Heap.note_store(edit self, old_link: Int, new_link: Int) {
   }
 
   claim @held
-    == if old_link == 0 or (old self).bits(old_link - 1).is_held {
+    == if old_link == no_link or (old self).bits(old_link - 1).is_held {
       old @held
     } else {
       old @held + [u32(old_link - 1)]
@@ -545,7 +555,7 @@ fn Heap.note_store(edit self, old_link: Int, new_link: Int) {
 
   claim if not @may_have_garbage {
     not old @may_have_garbage
-      and (new_link == 0 or @phase is not :marking or @bits(new_link - 1).is_held)
+      and (new_link == no_link or @phase is not :marking or @bits(new_link - 1).is_held)
   }
 
   if old_link != no_link { @hold(u32(old_link - 1)) }

@@ -1,5 +1,8 @@
 // The words that the heap's claims are written in, and laws that say what they mean to a caller.
 // None of this is compiled.
+//
+// The claims work out addresses, and a link's cell, without the code's helpers, so that a slip in
+// one of those can't change the claims too.
 
 part of heap
 
@@ -8,19 +11,21 @@ part of heap
 // What a page says about one of its cells.
 spec data Bits { is_used: Bool, is_dirty: Bool, is_marked: Bool, is_held: Bool }
 
+spec fn cells_in(pages: [Page]) -> Int { pages.size * objects_per_page }
+
 spec fn bits_at(pages: [Page], cell: Int) -> Bits {
   opaque
 
-  if not (0 <= cell < pages.size * 64) {
+  if not (0 <= cell < cells_in(pages)) {
     return Bits { is_used: false, is_dirty: false, is_marked: false, is_held: false }
   }
 
-  page = pages[cell / 64]
+  page = pages[cell / objects_per_page]
   Bits {
-    is_used: has_bit(page.used, cell % 64),
-    is_dirty: has_bit(page.dirty, cell % 64),
-    is_marked: has_bit(page.marked, cell % 64),
-    is_held: has_bit(page.held, cell % 64),
+    is_used: has_bit(page.used, cell % objects_per_page),
+    is_dirty: has_bit(page.dirty, cell % objects_per_page),
+    is_marked: has_bit(page.marked, cell % objects_per_page),
+    is_held: has_bit(page.held, cell % objects_per_page),
   }
 }
 
@@ -30,7 +35,7 @@ spec fn slot_at(memory: [Int], layout: Layout, cell: Int, slot: Int) -> Int {
   memory.get(cell * (1 + layout.links + layout.words) + slot) else 0
 }
 
-spec fn Heap.cells(self) -> Int { @layout.pages * 64 }
+spec fn Heap.cells(self) -> Int { @layout.pages * objects_per_page }
 
 spec fn Heap.slots(self) -> Int { 1 + @layout.links + @layout.words }
 
@@ -42,12 +47,12 @@ spec fn Heap.slot(self, cell: Int, slot: Int) -> Int { slot_at(@memory, @layout,
 spec fn Heap.is_live_cell(self, cell: Int) -> Bool {
   0 <= cell < @cells()
     and @bits(cell).is_used
-    and (@bits(cell).is_marked or @phase is not :sweeping or cell < @next_page * 64)
+    and (@bits(cell).is_marked or @phase is not :sweeping or cell < @next_page * objects_per_page)
 }
 
 // Whether a stored root or link means this target.
 spec fn Heap.stands_for(self, link: Int, target: Ref?) -> Bool {
-  object = target else return link == 0
+  object = target else return link == no_link
   link == object.cell + 1 and @slot(object.cell, 0) == object.serial
 }
 
@@ -76,7 +81,7 @@ spec fn ObjectGraph.reaches_within(self, cell: Int, steps: Int) -> Bool {
 
   if cell < 0 { return false }
   if @starts_at(cell) { return true }
-  steps > 0 and any parent in 0..@layout.pages * 64 {
+  steps > 0 and any parent in 0..@layout.pages * objects_per_page {
     @reaches_within(parent, steps - 1) and @links(parent, cell)
   }
 }
@@ -147,9 +152,9 @@ pub spec fn Heap.only_released_since(self, before: Heap) -> Bool {
 spec fn count_marked(pages: [Page]) -> Int {
   opaque
 
-  claim 0 <= result <= pages.size * 64
+  claim 0 <= result <= cells_in(pages)
 
-  range_list(0, pages.size * 64).count(cell => bits_at(pages, cell).is_marked)
+  range_list(0, cells_in(pages)).count(cell => bits_at(pages, cell).is_marked)
 }
 
 // How many objects have had their links followed.
@@ -228,7 +233,7 @@ pub proof fn roots_are_reachable(heap: Heap, index: Int) {
   require heap.is_sound() and 0 <= index < heap.layout.roots
   claim if heap.root(index) is some(target) { heap.can_reach(target) }
 
-  if heap.roots[index] != 0 { starts_are_reached(heap.graph(), heap.roots[index] - 1) }
+  if heap.roots[index] != no_link { starts_are_reached(heap.graph(), heap.roots[index] - 1) }
 }
 
 pub proof fn links_are_reachable(heap: Heap, object: Ref, index: Int) {
@@ -237,7 +242,7 @@ pub proof fn links_are_reachable(heap: Heap, object: Ref, index: Int) {
 
   reachable_cells_are_live(heap)
   link = heap.slot(object.cell, 1 + index)
-  if link != 0 { links_are_followed(heap.graph(), object.cell, link - 1) }
+  if link != no_link { links_are_followed(heap.graph(), object.cell, link - 1) }
 }
 
 // A reachable object hasn't been collected.

@@ -13,7 +13,7 @@ proof fn one_cell_changed(before: [Int], after: [Int], layout: Layout, cell: Int
     cell * size <= at < cell * size + size or after[at] == before[at]
   }
 
-  claim every other in 0..layout.pages * 64 {
+  claim every other in 0..layout.pages * objects_per_page {
     every slot in 0..size {
       other == cell or slot_at(after, layout, other, slot) == slot_at(before, layout, other, slot)
     }
@@ -33,7 +33,7 @@ proof fn one_slot_changed(
   require 0 <= slot < size, 0 <= cell * size + slot < before.size
   require after == before.with_item_at(cell * size + slot, value)
 
-  claim every other in 0..layout.pages * 64 {
+  claim every other in 0..layout.pages * objects_per_page {
     every at in 0..size {
       slot_at(after, layout, other, at)
         == if other == cell and at == slot { value } else { slot_at(before, layout, other, at) }
@@ -54,15 +54,15 @@ proof fn counts_down(pages: [u32]) {
 
 proof fn all_are_free(pages: [Page]) {
   require every page in pages { page.used == 0 and page.dirty == 0 }
-  claim count_free(pages) == pages.size * 64 and count_live(pages, pages.size * 64) == 0
+  claim count_free(pages) == cells_in(pages) and count_live(pages, cells_in(pages)) == 0
 
-  prove every cell in 0..pages.size * 64 { is_free_at(pages, cell) }
+  prove every cell in 0..cells_in(pages) { is_free_at(pages, cell) }
 }
 
 // If at most this one cell became free or stopped being free, the count follows it.
 proof fn recount(before: [Page], after: [Page], cell: Int) {
-  require before.size == after.size and 0 <= cell < before.size * 64
-  require every other in 0..before.size * 64 {
+  require before.size == after.size and 0 <= cell < cells_in(before)
+  require every other in 0..cells_in(before) {
     other == cell or is_free_at(after, other) == is_free_at(before, other)
   }
 
@@ -70,7 +70,7 @@ proof fn recount(before: [Page], after: [Page], cell: Int) {
     == count_free(before) - Int(is_free_at(before, cell))
 
   count_differs_at(
-    range_list(0, before.size * 64),
+    range_list(0, cells_in(before)),
     cell,
     each => is_free_at(after, each),
     each => is_free_at(before, each),
@@ -79,8 +79,8 @@ proof fn recount(before: [Page], after: [Page], cell: Int) {
 
 // The same, for the count of marked cells.
 proof fn recount_marks(before: [Page], after: [Page], cell: Int) {
-  require before.size == after.size and 0 <= cell < before.size * 64
-  require every other in 0..before.size * 64 {
+  require before.size == after.size and 0 <= cell < cells_in(before)
+  require every other in 0..cells_in(before) {
     other == cell or bits_at(after, other).is_marked == bits_at(before, other).is_marked
   }
 
@@ -88,7 +88,7 @@ proof fn recount_marks(before: [Page], after: [Page], cell: Int) {
     == count_marked(before) - Int(bits_at(before, cell).is_marked)
 
   count_differs_at(
-    range_list(0, before.size * 64),
+    range_list(0, cells_in(before)),
     cell,
     each => bits_at(after, each).is_marked,
     each => bits_at(before, each).is_marked,
@@ -114,7 +114,7 @@ proof fn recount_live(before: Heap, after: Heap, cell: Int) {
 }
 
 proof fn none_are_marked(pages: [Page]) {
-  require every cell in 0..pages.size * 64 { not bits_at(pages, cell).is_marked }
+  require every cell in 0..cells_in(pages) { not bits_at(pages, cell).is_marked }
   claim count_marked(pages) == 0
 }
 
@@ -154,7 +154,7 @@ proof fn the_rest_are_dirty(heap: Heap) {
   unfold count_free(heap.pages)
   if heap.dirty_pages.last() is some(index) {
     prove heap.pages[index].dirty != 0
-    cell = index * 64 + heap.pages[index].dirty.trailing_zeros()
+    cell = index * objects_per_page + heap.pages[index].dirty.trailing_zeros()
     prove heap.bits(cell).is_dirty
     prove cells[cell] == cell
     count_range(cells, each => bits_at(heap.pages, each).is_dirty)
@@ -166,9 +166,9 @@ proof fn the_rest_are_dirty(heap: Heap) {
 
 // Each of the first `cells` cells is just one of live, dirty and free.
 proof fn cells_are_counted(pages: [Page], cells: Int) {
-  require 0 <= cells <= pages.size * 64
+  require 0 <= cells <= cells_in(pages)
   decreases cells
-  claim range_list(0, cells).count(each => is_live_at(pages, pages.size * 64, each))
+  claim range_list(0, cells).count(each => is_live_at(pages, cells_in(pages), each))
       + range_list(0, cells).count(each => bits_at(pages, each).is_dirty)
       + range_list(0, cells).count(each => is_free_at(pages, each))
     == cells
@@ -185,14 +185,14 @@ proof fn used_a_cell(before: [Page], after: [Page], index: Int, cell: u32, is_ma
 
   spec page = before[index]
 
-  require cell == index * 64 + page.free_cells().trailing_zeros()
+  require cell == index * objects_per_page + page.free_cells().trailing_zeros()
   require every other in 0..before.size { other == index or after[other] == before[other] }
   require after[index].used == (page.used | bit_of(cell))
   require after[index].marked == if is_marked { page.marked | bit_of(cell) } else { page.marked }
   require after[index].dirty == page.dirty and after[index].held == page.held
 
-  claim cell / 64 == index and is_free_at(before, cell)
-  claim every other in 0..before.size * 64 {
+  claim cell / objects_per_page == index and is_free_at(before, cell)
+  claim every other in 0..cells_in(before) {
     bits_at(after, other)
       == if other == cell {
         Bits { ..bits_at(before, cell), is_used: true, is_marked }
@@ -203,7 +203,7 @@ proof fn used_a_cell(before: [Page], after: [Page], index: Int, cell: u32, is_ma
 }
 
 proof fn marked_a_cell(before: [Page], after: [Page], cell: u32) {
-  spec index = cell / 64
+  spec index = cell / objects_per_page
 
   require index < before.size and after.size == before.size
   require every other in 0..before.size { other == index or after[other] == before[other] }
@@ -212,7 +212,7 @@ proof fn marked_a_cell(before: [Page], after: [Page], cell: u32) {
     and after[index].dirty == before[index].dirty
     and after[index].held == before[index].held
 
-  claim every other in 0..before.size * 64 {
+  claim every other in 0..cells_in(before) {
     bits_at(after, other)
       == if other == cell {
         Bits { ..bits_at(before, cell), is_marked: true }
@@ -248,7 +248,7 @@ proof fn reached_in(graph: ObjectGraph, cell: Int, steps: Steps) {
 }
 
 proof fn links_are_followed(graph: ObjectGraph, parent: Int, child: Int) {
-  require 0 <= parent < graph.layout.pages * 64 and child >= 0
+  require 0 <= parent < graph.layout.pages * objects_per_page and child >= 0
   require graph.reaches(parent) and graph.links(parent, child)
   claim graph.reaches(child)
 
@@ -291,12 +291,12 @@ spec fn Heap.drops_no_target_of(self, before: Heap) -> Bool {
       any each in @held { each == cell }
     })
     and (every index, link in before.roots {
-      link == 0 or @roots[index] == link or any each in @held { each == link - 1 }
+      link == no_link or @roots[index] == link or any each in @held { each == link - 1 }
     })
     and every cell in 0..@cells() {
       if @is_live_cell(cell) {
         every slot in 1..1 + @layout.links {
-          before.slot(cell, slot) == 0
+          before.slot(cell, slot) == no_link
             or @slot(cell, slot) == before.slot(cell, slot)
             or any each in @held { each == before.slot(cell, slot) - 1 }
         }
@@ -401,14 +401,14 @@ proof fn marked_well(before: Heap, after: Heap) {
 // This is a unit of marking that follows a root or a held cell.
 proof fn marked_a_start(before: Heap, after: Heap, link: Int) {
   require before.is_sound() and before.phase is :marking and after.only_marked_since(before)
-  require link == 0 or (link > 0 and before.graph().starts_at(link - 1))
+  require link == no_link or (link > no_link and before.graph().starts_at(link - 1))
   require every cell in 0..before.cells() {
     cell == link - 1 or after.bits(cell) == before.bits(cell)
   }
 
   claim after.is_sound() and after.only_collected_since(before)
 
-  if link != 0 { starts_are_reached(before.graph(), link - 1) }
+  if link != no_link { starts_are_reached(before.graph(), link - 1) }
   prove every at, cell in before.untraced { after.untraced[at] == cell }
   prove after.marking_misses_nothing()
   marked_well(before, after)
@@ -468,7 +468,7 @@ proof fn allocated_a_cell(before: Heap, after: Heap, cell: u32) {
         Bits {
           is_used: true,
           is_dirty: false,
-          is_marked: before.phase is :sweeping and cell >= before.next_page * 64,
+          is_marked: before.phase is :sweeping and cell >= before.next_page * objects_per_page,
           is_held: true,
         }
       } else {

@@ -38,7 +38,7 @@ spec fn Heap.has_clean_cells(self) -> Bool {
   })
     and (every cell in 0..@cells() {
       if @bits(cell).is_marked {
-        @phase is :marking or (@phase is :sweeping and cell >= @next_page * 64)
+        @phase is :marking or (@phase is :sweeping and cell >= @next_page * objects_per_page)
       }
     })
     and every cell in 0..@cells() {
@@ -78,16 +78,16 @@ spec fn Heap.marking_misses_nothing(self) -> Bool {
 spec fn count_free(pages: [Page]) -> Int {
   opaque
 
-  range_list(0, pages.size * 64).count(cell => is_free_at(pages, cell))
+  range_list(0, cells_in(pages)).count(cell => is_free_at(pages, cell))
 }
 
 // Of the cells from `unswept` on, only the marked ones are live.
 spec fn count_live(pages: [Page], unswept: Int) -> Int {
   opaque
 
-  claim 0 <= result <= pages.size * 64
+  claim 0 <= result <= cells_in(pages)
 
-  range_list(0, pages.size * 64).count(cell => is_live_at(pages, unswept, cell))
+  range_list(0, cells_in(pages)).count(cell => is_live_at(pages, unswept, cell))
 }
 
 spec fn is_live_at(pages: [Page], unswept: Int, cell: Int) -> Bool {
@@ -95,7 +95,7 @@ spec fn is_live_at(pages: [Page], unswept: Int, cell: Int) -> Bool {
 }
 
 spec fn Heap.first_unswept(self) -> Int {
-  if @phase is :sweeping { @next_page * 64 } else { @cells() }
+  if @phase is :sweeping { @next_page * objects_per_page } else { @cells() }
 }
 
 spec fn Heap.live_cells(self) -> Int { count_live(@pages, @first_unswept()) }
@@ -113,6 +113,8 @@ spec fn is_free_at(pages: [Page], cell: Int) -> Bool {
   not bits_at(pages, cell).is_used and not bits_at(pages, cell).is_dirty
 }
 
-spec fn Heap.is_live_link(self, link: Int) -> Bool { link == 0 or @is_live_cell(link - 1) }
+spec fn Heap.is_live_link(self, link: Int) -> Bool { link == no_link or @is_live_cell(link - 1) }
 
-spec fn Heap.is_marked_link(self, link: Int) -> Bool { link == 0 or @bits(link - 1).is_marked }
+spec fn Heap.is_marked_link(self, link: Int) -> Bool {
+  link == no_link or @bits(link - 1).is_marked
+}
