@@ -41,6 +41,12 @@ type Page { used: u64 = 0, dirty: u64 = 0, marked: u64 = 0, held: u64 = 0 }
 // nothing.
 const no_link = 0
 
+fn link_to(cell: u32) -> Int { Int(cell) + 1 }
+
+fn target_of(link: Int) -> u32? {
+  if link == no_link { none } else { u32(link - 1) }
+}
+
 pub type Heap {
   pub readonly layout: Layout,
   memory: List<Int>,  // Each cell has a serial, then its links, and then its words.
@@ -558,10 +564,9 @@ fn Heap.note_store(edit self, old_link: Int, new_link: Int) {
       and (new_link == no_link or @phase is not :marking or @bits(new_link - 1).is_held)
   }
 
-  if old_link != no_link { @hold(u32(old_link - 1)) }
-  if new_link != no_link and @phase is :marking {
+  if target_of(old_link) is some(unlinked) { @hold(unlinked) }
+  if @phase is :marking and target_of(new_link) is some(cell) {
     // Marking may have passed this slot already, and won't come back to it.
-    cell = u32(new_link - 1)
     @mark(cell)
 
     // The slot may belong to garbage, and then it takes another cycle to undo that mark. For a held
@@ -595,7 +600,7 @@ fn Heap.mark_target(edit self, link: Int) {
   claim @only_marked_since(old self) and @is_marked_link(link)
   claim every cell in 0..@cells() { cell == link - 1 or @bits(cell) == (old self).bits(cell) }
 
-  if link != no_link { @mark(u32(link - 1)) }
+  if target_of(link) is some(cell) { @mark(cell) }
 }
 
 fn Heap.mark(edit self, cell: u32) {
@@ -645,13 +650,12 @@ fn Heap.encode(self, target: Ref?) -> Int {
   claim @is_live_link(result)
   claim @stands_for(result, target)
 
-  if target is some(object) { Int(@live_cell(object)) + 1 } else { no_link }
+  if target is some(object) { link_to(@live_cell(object)) } else { no_link }
 }
 
 fn Heap.decode(self, link: Int) -> Ref? {
   claim @stands_for(link, result)
 
-  if link == no_link { return none }
-  cell = u32(link - 1)
+  cell = try target_of(link)
   Ref { cell, serial: @memory[@address(cell)] }
 }
