@@ -283,18 +283,22 @@ pub fn Heap.allocated_since_cycle_began(self) -> Int { @allocated - @allocated_b
 pub fn Heap.work_left(self) -> Int {
   claim never panics
 
-  // A cycle takes these, and then one unit for each object, which it either traces or clears.
-  fixed_units = @roots.size + @held.size + 1 + @pages.size
-  occupied = @layout.capacity() - @free
+  // Until marking ends, every object is counted as live. One that turns out to be dead takes a unit
+  // to clear, in place of the unit to trace it.
+  dead = if @phase is :marking { 0 } else { @layout.capacity() - @free - @survivors }
+  live = @layout.capacity() - @free - dead
 
-  (fixed_units_left, surviving) = match @phase {
-    :resting => (0, @survivors)
-    :marking => (fixed_units - @next_root - @next_held, occupied)
-    :sweeping => (@pages.size - @next_page, @survivors)
+  // Marking takes one more unit to find that nothing is left.
+  whole_cycle = @roots.size + @held.size + live + 1 + @pages.size
+
+  rest_of_cycle = match @phase {
+    :resting => 0
+    :marking => whole_cycle - @next_root - @next_held - @survivors
+    :sweeping => @pages.size - @next_page
   }
 
-  further_cycle = if @may_have_garbage { fixed_units + surviving } else { 0 }
-  fixed_units_left + occupied - @survivors + further_cycle
+  further_cycle = if @may_have_garbage { whole_cycle } else { 0 }
+  rest_of_cycle + further_cycle + dead
 }
 
 // The most units that a piece of this work could take now: all the unswept pages, the dead objects
