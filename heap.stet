@@ -186,8 +186,8 @@ pub fn Heap.set_root(edit self, index: Int, target: Ref?) {
 
   prove @marking_misses_nothing()
   proof still_reachable(old self, self)
-  proof recount(old @pages, @pages, 0)
-  proof recount_live(old self, self, 0)
+  proof free_count_is_unchanged(old @pages, @pages)
+  proof live_count_is_unchanged(old self, self)
   proof if link != no_link and @graph().starts_at(link - 1) {
     starts_are_reached(@graph(), link - 1)
   }
@@ -213,8 +213,8 @@ pub fn Heap.set_link(edit self, object: Ref, index: Int, target: Ref?) {
   prove @has_no_dangling_link()
   prove @marking_misses_nothing()
   proof still_reachable(old self, self)
-  proof recount(old @pages, @pages, 0)
-  proof recount_live(old self, self, 0)
+  proof free_count_is_unchanged(old @pages, @pages)
+  proof live_count_is_unchanged(old self, self)
   proof if link != no_link and @graph().starts_at(link - 1) {
     starts_are_reached(@graph(), link - 1)
   }
@@ -270,9 +270,9 @@ pub fn Heap.release(edit self) {
 
   @held.clear()
   @next_held = 0
-  proof recount(old @pages, @pages, 0)
-  proof recount_marks(old @pages, @pages, 0)
-  proof recount_live(old self, self, 0)
+  proof free_count_is_unchanged(old @pages, @pages)
+  proof marked_count_is_unchanged(old @pages, @pages)
+  proof live_count_is_unchanged(old self, self)
 }
 
 pub fn Heap.allocated_since_cycle_began(self) -> Int { @allocated - @allocated_before_cycle }
@@ -482,8 +482,8 @@ fn Heap.sweep_one(edit self) {
   if @next_page == @pages.size { @phase = :resting }
   prove every cell in 0..@cells() { @is_live_cell(cell) == (old self).is_live_cell(cell) }
   prove @has_clean_cells()
-  proof recount(old @pages, @pages, 0)
-  proof recount_live(old self, self, 0)
+  proof free_count_is_unchanged(old @pages, @pages)
+  proof live_count_is_unchanged(old self, self)
 }
 
 fn Heap.clear_one(edit self, index: u32) {
@@ -516,9 +516,9 @@ fn Heap.clear_one(edit self, index: u32) {
   }
 
   prove not (old self).bits(cell).is_used and not (old self).bits(cell).is_marked
-  proof recount(old @pages, @pages, cell)
+  proof recount_free(old @pages, @pages, cell)
   proof recount_live(old self, self, cell)
-  proof recount_marks(old @pages, @pages, 0)
+  proof marked_count_is_unchanged(old @pages, @pages)
   prove @lists_its_pages()
   prove @has_clean_cells()
   proof still_reachable(old self, self)
@@ -587,7 +587,7 @@ fn Heap.hold(edit self, cell: u32) {
   }
 
   claim @held == if (old self).bits(cell).is_held { old @held } else { old @held + [cell] }
-  claim @traced() == (old self).traced() by { recount_marks(old @pages, @pages, 0) }
+  claim @traced() == (old self).traced() by { marked_count_is_unchanged(old @pages, @pages) }
 
   claim if lists_pages(old @pages, @open_pages, @dirty_pages) {
     lists_pages(@pages, @open_pages, @dirty_pages)

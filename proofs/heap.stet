@@ -60,7 +60,7 @@ proof fn all_are_free(pages: [Page]) {
 }
 
 // If at most this one cell became free or stopped being free, the count follows it.
-proof fn recount(before: [Page], after: [Page], cell: Int) {
+proof fn recount_free(before: [Page], after: [Page], cell: Int) {
   require before.size == after.size and 0 <= cell < cells_in(before)
   require every other in 0..cells_in(before) {
     other == cell or is_free_at(after, other) == is_free_at(before, other)
@@ -78,7 +78,7 @@ proof fn recount(before: [Page], after: [Page], cell: Int) {
 }
 
 // The same, for the count of marked cells.
-proof fn recount_marks(before: [Page], after: [Page], cell: Int) {
+proof fn recount_marked(before: [Page], after: [Page], cell: Int) {
   require before.size == after.size and 0 <= cell < cells_in(before)
   require every other in 0..cells_in(before) {
     other == cell or bits_at(after, other).is_marked == bits_at(before, other).is_marked
@@ -108,6 +108,46 @@ proof fn recount_live(before: Heap, after: Heap, cell: Int) {
   count_differs_at(
     range_list(0, before.cells()),
     cell,
+    each => is_live_at(after.pages, after.first_unswept(), each),
+    each => is_live_at(before.pages, before.first_unswept(), each),
+  )
+}
+
+// If no cell changed, neither did these three counts.
+proof fn free_count_is_unchanged(before: [Page], after: [Page]) {
+  require before.size == after.size
+  require every cell in 0..cells_in(before) { is_free_at(after, cell) == is_free_at(before, cell) }
+  claim count_free(after) == count_free(before)
+
+  count_same(
+    range_list(0, cells_in(before)),
+    each => is_free_at(after, each),
+    each => is_free_at(before, each),
+  )
+}
+
+proof fn marked_count_is_unchanged(before: [Page], after: [Page]) {
+  require before.size == after.size
+  require every cell in 0..cells_in(before) {
+    bits_at(after, cell).is_marked == bits_at(before, cell).is_marked
+  }
+
+  claim count_marked(after) == count_marked(before)
+
+  count_same(
+    range_list(0, cells_in(before)),
+    each => bits_at(after, each).is_marked,
+    each => bits_at(before, each).is_marked,
+  )
+}
+
+proof fn live_count_is_unchanged(before: Heap, after: Heap) {
+  require before.layout == after.layout
+  require every cell in 0..before.cells() { after.is_live_cell(cell) == before.is_live_cell(cell) }
+  claim after.live_cells() == before.live_cells()
+
+  count_same(
+    range_list(0, before.cells()),
     each => is_live_at(after.pages, after.first_unswept(), each),
     each => is_live_at(before.pages, before.first_unswept(), each),
   )
@@ -223,7 +263,7 @@ proof fn marked_a_cell(before: [Page], after: [Page], cell: u32) {
 
   claim count_marked(after) == count_marked(before) + Int(not bits_at(before, cell).is_marked)
 
-  recount_marks(before, after, cell)
+  recount_marked(before, after, cell)
 }
 
 spec fn Bits.swept(self) -> Bits {
@@ -392,7 +432,7 @@ proof fn marked_well(before: Heap, after: Heap) {
 
   claim after.is_sound() and after.only_collected_since(before)
 
-  recount(before.pages, after.pages, 0)
+  free_count_is_unchanged(before.pages, after.pages)
   prove every cell in 0..before.cells() { after.is_live_cell(cell) == before.is_live_cell(cell) }
   prove after.has_clean_cells()
   prove after.has_no_dangling_link()
@@ -500,9 +540,9 @@ proof fn allocated_a_cell(before: Heap, after: Heap, cell: u32) {
 
   prove after.marking_misses_nothing()
 
-  recount(before.pages, after.pages, cell)
+  recount_free(before.pages, after.pages, cell)
   recount_live(before, after, cell)
-  if before.phase is :marking { recount_marks(before.pages, after.pages, cell) }
+  if before.phase is :marking { recount_marked(before.pages, after.pages, cell) }
   still_reachable(before, after)
   reachable_cells_are_live(before)
   starts_are_reached(after.graph(), cell)
