@@ -166,31 +166,7 @@ pub fn Heap.set_root(edit self, index: Int, target: Ref?) {
 
   link = @encode(target)
   @note_store(replace(edit @roots[index], link), link)
-  prove every cell in 0..@cells() { @is_live_cell(cell) == (old self).is_live_cell(cell) }
-
-  // The cells that were waiting to be traced still are, so marking has finished with no new one.
-  prove every at, cell in old @untraced { @untraced[at] == cell }
-  prove every cell in 0..@cells() {
-    if @bits(cell).is_marked and not (any each in @untraced { each == cell }) {
-      (old self).bits(cell).is_marked and not (any each in old @untraced { each == cell })
-    }
-  }
-
-  prove every other: Int {
-    if (old self).is_marked_link(other) { @is_marked_link(other) }
-  }
-
-  prove if @phase is :marking {
-    every at in 0..@next_root { @is_marked_link(@roots[at]) }
-  }
-
-  prove @marking_misses_nothing()
-  proof still_reachable(old self, self)
-  proof free_count_is_unchanged(old @pages, @pages)
-  proof live_count_is_unchanged(old self, self)
-  proof if link != no_link and @graph().starts_at(link - 1) {
-    starts_are_reached(@graph(), link - 1)
-  }
+  proof stored_a_root(old self, self, index, link)
 }
 
 pub fn Heap.link(self, object: Ref, index: Int) -> Ref? {
@@ -207,17 +183,8 @@ pub fn Heap.set_link(edit self, object: Ref, index: Int, target: Ref?) {
 
   link = @encode(target)
   address = @link_address(object, index)
-  prove @memory[address] == @slot(object.cell, 1 + index)
   @note_store(replace(edit @memory[address], link), link)
-  proof one_slot_changed(old @memory, @memory, @layout, object.cell, 1 + index, link)
-  prove @has_no_dangling_link()
-  prove @marking_misses_nothing()
-  proof still_reachable(old self, self)
-  proof free_count_is_unchanged(old @pages, @pages)
-  proof live_count_is_unchanged(old self, self)
-  proof if link != no_link and @graph().starts_at(link - 1) {
-    starts_are_reached(@graph(), link - 1)
-  }
+  proof stored_a_link(old self, self, object, index, link)
 }
 
 pub fn Heap.word(self, object: Ref, index: Int) -> Int {
@@ -233,15 +200,7 @@ pub fn Heap.set_word(edit self, object: Ref, index: Int, value: Int) {
   claim @word(object, index) == value and @keeps_all_but(old self, :word(object, index))
 
   @memory[@word_address(object, index)] = value
-  proof one_slot_changed(
-    old @memory,
-    @memory,
-    @layout,
-    object.cell,
-    1 + @layout.links + index,
-    value,
-  )
-  proof still_reachable(old self, self)
+  proof stored_a_word(old self, self, object, index, value)
 }
 
 // Says that the caller now needs only what the roots lead to.
@@ -524,49 +483,12 @@ fn Heap.clear_one(edit self, index: u32) {
   proof still_reachable(old self, self)
 }
 
+// Every store of a root or a link ends here. What it unlinked is held, and while marking goes on,
+// its new target is marked.
 fn Heap.note_store(edit self, old_link: Int, new_link: Int) {
   proved require @is_live_link(old_link) and @is_live_link(new_link)
-  spec marks = new_link != no_link and old @phase is :marking
-  claim identical(self, Heap {
-    ..old self,
-    pages: @pages,
-    untraced: @untraced,
-    held: @held,
-    may_have_garbage: @may_have_garbage,
-  })
-
-  claim if lists_pages(old @pages, @open_pages, @dirty_pages) {
-    lists_pages(@pages, @open_pages, @dirty_pages)
-  }
-
-  claim every cell in 0..@cells() {
-    @bits(cell) == Bits {
-      ..(old self).bits(cell),
-      is_marked: (old self).bits(cell).is_marked or (marks and cell == new_link - 1),
-      is_held: (old self).bits(cell).is_held or cell == old_link - 1,
-    }
-  }
-
-  claim @held
-    == if old_link == no_link or (old self).bits(old_link - 1).is_held {
-      old @held
-    } else {
-      old @held + [u32(old_link - 1)]
-    }
-
-  claim @untraced
-    == if marks and not (old self).bits(new_link - 1).is_marked {
-      old @untraced + [u32(new_link - 1)]
-    } else {
-      old @untraced
-    }
-
-  claim @traced() == (old self).traced()
-
-  claim if not @may_have_garbage {
-    not old @may_have_garbage
-      and (new_link == no_link or @phase is not :marking or @bits(new_link - 1).is_held)
-  }
+  claim @has_noted_store(old self, old_link, new_link)
+  claim @roots == old @roots and @memory == old @memory
 
   if target_of(old_link) is some(unlinked) { @hold(unlinked) }
   if @phase is :marking and target_of(new_link) is some(cell) {

@@ -548,3 +548,122 @@ proof fn allocated_a_cell(before: Heap, after: Heap, cell: u32) {
   starts_are_reached(after.graph(), cell)
   prove after.knows_of_its_garbage()
 }
+
+// Apart from the roots and the memory, this is all that has happened since `before`: the target of
+// `old_link` is held, and if marking is under way, that of `new_link` is marked.
+spec fn Heap.has_noted_store(self, before: Heap, old_link: Int, new_link: Int) -> Bool {
+  marks = new_link != no_link and before.phase is :marking
+  holds_another = old_link != no_link and not before.bits(old_link - 1).is_held
+  marks_another = marks and not before.bits(new_link - 1).is_marked
+
+  identical(self, Heap {
+    ..before,
+    roots: @roots,
+    memory: @memory,
+    pages: @pages,
+    untraced: @untraced,
+    held: @held,
+    may_have_garbage: @may_have_garbage,
+  })
+    and (not lists_pages(before.pages, @open_pages, @dirty_pages)
+      or lists_pages(@pages, @open_pages, @dirty_pages))
+    and (every cell in 0..@cells() {
+      @bits(cell) == Bits {
+        ..before.bits(cell),
+        is_marked: before.bits(cell).is_marked or (marks and cell == new_link - 1),
+        is_held: before.bits(cell).is_held or cell == old_link - 1,
+      }
+    })
+    and @held == (if holds_another { before.held + [u32(old_link - 1)] } else { before.held })
+    and @untraced
+      == (if marks_another { before.untraced + [u32(new_link - 1)] } else { before.untraced })
+    and @traced() == before.traced()
+    and (@may_have_garbage
+      or (not before.may_have_garbage and (not marks or @bits(new_link - 1).is_held)))
+}
+
+// A store keeps the heap sound if it leaves nothing dangling, and hides nothing from marking.
+proof fn stored_well(before: Heap, after: Heap, old_link: Int, new_link: Int) {
+  require before.is_sound() and before.is_live_link(old_link) and before.is_live_link(new_link)
+  require after.has_noted_store(before, old_link, new_link) and after.has_clean_cells()
+  require after.has_no_dangling_link() and after.marking_misses_nothing()
+  require after.drops_no_target_of(before)
+
+  claim after.is_sound()
+  claim every cell in 0..after.cells() {
+    if before.graph().reaches(cell) { after.graph().reaches(cell) }
+  }
+
+  still_reachable(before, after)
+  free_count_is_unchanged(before.pages, after.pages)
+  live_count_is_unchanged(before, after)
+  if new_link != no_link and after.graph().starts_at(new_link - 1) {
+    starts_are_reached(after.graph(), new_link - 1)
+  }
+}
+
+proof fn stored_a_root(before: Heap, after: Heap, index: Int, link: Int) {
+  require before.is_sound() and 0 <= index < before.roots.size and before.is_live_link(link)
+  require after.roots == before.roots.with_item_at(index, link) and after.memory == before.memory
+  require after.has_noted_store(before, before.roots[index], link)
+  claim after.is_sound() and after.keeps_all_but(before, :root(index))
+
+  prove every cell in 0..after.cells() { after.is_live_cell(cell) == before.is_live_cell(cell) }
+
+  // The cells that were waiting to be traced still are, so marking has finished with no new one.
+  prove every at, cell in before.untraced { after.untraced[at] == cell }
+  prove every cell in 0..after.cells() {
+    if after.bits(cell).is_marked and not (any each in after.untraced { each == cell }) {
+      before.bits(cell).is_marked and not (any each in before.untraced { each == cell })
+    }
+  }
+
+  prove every other: Int {
+    if before.is_marked_link(other) { after.is_marked_link(other) }
+  }
+
+  prove if after.phase is :marking {
+    every at in 0..after.next_root { after.is_marked_link(after.roots[at]) }
+  }
+
+  prove after.marking_misses_nothing()
+
+  stored_well(before, after, before.roots[index], link)
+}
+
+// The memory is as it was `before`, but for one slot of one live object.
+spec fn Heap.has_stored(self, before: Heap, object: Ref, slot: Int, value: Int) -> Bool {
+  address = object.cell * before.slots() + slot
+  before.is_live_cell(object.cell)
+    and before.slot(object.cell, 0) == object.serial
+    and 0 <= address < before.memory.size
+    and @memory == before.memory.with_item_at(address, value)
+}
+
+proof fn stored_a_link(before: Heap, after: Heap, object: Ref, index: Int, link: Int) {
+  require before.is_sound() and 0 <= index < before.layout.links and before.is_live_link(link)
+  require after.has_stored(before, object, 1 + index, link) and after.roots == before.roots
+  require after.has_noted_store(before, before.slot(object.cell, 1 + index), link)
+  claim after.is_sound() and after.keeps_all_but(before, :link(object, index))
+  claim after.slot(object.cell, 1 + index) == link
+  claim every cell in 0..after.cells() { after.slot(cell, 0) == before.slot(cell, 0) }
+
+  one_slot_changed(before.memory, after.memory, before.layout, object.cell, 1 + index, link)
+  prove after.has_no_dangling_link()
+  prove after.marking_misses_nothing()
+  stored_well(before, after, before.slot(object.cell, 1 + index), link)
+}
+
+proof fn stored_a_word(before: Heap, after: Heap, object: Ref, index: Int, value: Int) {
+  spec slot = 1 + before.layout.links + index
+
+  require before.is_sound() and 0 <= index < before.layout.words
+  require identical(after, Heap { ..before, memory: after.memory })
+  require after.has_stored(before, object, slot, value)
+
+  claim after.is_sound() and after.keeps_all_but(before, :word(object, index))
+  claim after.slot(object.cell, slot) == value
+
+  one_slot_changed(before.memory, after.memory, before.layout, object.cell, slot, value)
+  still_reachable(before, after)
+}
