@@ -211,27 +211,14 @@ pub fn Heap.release(edit self) {
 
   if not @held.is_empty() { @may_have_garbage = true }
   for at, cell in @held {
-    invariant every index, page in @pages {
-      page.held == 0 or page.held == (old @pages)[index].held
-    }
-
-    invariant every done in 0..at { @pages[@held[done] / objects_per_page].held == 0 }
+    invariant only_let_go(old @pages, @pages, @held[..at])
 
     @pages[page_of(cell)].held = 0
   }
 
-  prove every cell in 0..@cells() {
-    @bits(cell) == Bits { ..(old self).bits(cell), is_held: false }
-  } by {
-    unfold bits_at(@pages, cell)
-    unfold bits_at(old @pages, cell)
-  }
-
   @held.clear()
   @next_held = 0
-  proof free_count_is_unchanged(old @pages, @pages)
-  proof marked_count_is_unchanged(old @pages, @pages)
-  proof live_count_is_unchanged(old self, self)
+  proof released_every_cell(old self, self)
 }
 
 pub fn Heap.allocated_since_cycle_began(self) -> Int { @allocated - @allocated_before_cycle }
@@ -410,6 +397,7 @@ fn Heap.mark_links(edit self, cell: u32) {
   }
 }
 
+// Makes the next page's unmarked objects dirty, and takes the marks off the others.
 fn Heap.sweep_one(edit self) {
   proved require @is_sound() and @phase is :sweeping
   claim @is_sound()
@@ -422,29 +410,12 @@ fn Heap.sweep_one(edit self) {
   page.dirty |= dead
   page.used = page.marked
   page.marked = 0
-  prove every cell in 0..@cells() {
-    @bits(cell)
-      == if cell / objects_per_page == @next_page {
-        (old self).bits(cell).swept()
-      } else {
-        (old self).bits(cell)
-      }
-  } by {
-    unfold bits_at(@pages, cell)
-    unfold bits_at(old @pages, cell)
-  }
-
-  prove (@pages[@next_page].used | @pages[@next_page].dirty)
-    == ((old @pages)[@next_page].used | (old @pages)[@next_page].dirty)
-  prove lists_pages(@pages, @open_pages, @dirty_pages)
   @next_page += 1
   if @next_page == @pages.size { @phase = :resting }
-  prove every cell in 0..@cells() { @is_live_cell(cell) == (old self).is_live_cell(cell) }
-  prove @has_clean_cells()
-  proof free_count_is_unchanged(old @pages, @pages)
-  proof live_count_is_unchanged(old self, self)
+  proof swept_a_page(old self, self)
 }
 
+// Zeroes the first dirty cell of this page, which makes it free.
 fn Heap.clear_one(edit self, index: u32) {
   proved require @is_sound() and @dirty_pages.last() == index
   claim @is_sound()
@@ -454,33 +425,13 @@ fn Heap.clear_one(edit self, index: u32) {
   cell = first_cell(index, @pages[index].dirty)
   start = @address(cell)
   @memory[start..start + @layout.cell_size()].fill(0)
-  proof one_cell_changed(old @memory, @memory, @layout, cell)
 
   edit page = @pages[index]
   if page.free_cells() == 0 { @open_pages.push(index) }
   page.dirty &= ~bit_of(cell)
   if page.dirty == 0 { @dirty_pages.pop() }
   @free += 1
-  prove cell / objects_per_page == index and (old self).bits(cell).is_dirty
-  prove every other in 0..@cells() {
-    @bits(other)
-      == if other == cell {
-        Bits { ..(old self).bits(cell), is_dirty: false }
-      } else {
-        (old self).bits(other)
-      }
-  } by {
-    unfold bits_at(@pages, other)
-    unfold bits_at(old @pages, other)
-  }
-
-  prove not (old self).bits(cell).is_used and not (old self).bits(cell).is_marked
-  proof recount_free(old @pages, @pages, cell)
-  proof recount_live(old self, self, cell)
-  proof marked_count_is_unchanged(old @pages, @pages)
-  prove @lists_its_pages()
-  prove @has_clean_cells()
-  proof still_reachable(old self, self)
+  proof cleared_a_cell(old self, self, index, cell)
 }
 
 // Every store of a root or a link ends here. What it unlinked is held, and while marking goes on,

@@ -667,3 +667,150 @@ proof fn stored_a_word(before: Heap, after: Heap, object: Ref, index: Int, value
   one_slot_changed(before.memory, after.memory, before.layout, object.cell, slot, value)
   still_reachable(before, after)
 }
+
+// Each page has kept its `held` bits or lost them all, and the pages of these cells have lost them.
+spec fn only_let_go(before: [Page], after: [Page], cells: [u32]) -> Bool {
+  after.size == before.size
+    and (every index, page in after {
+      page == before[index] or page == Page { ..before[index], held: 0 }
+    })
+    and every cell in cells {
+      cell < cells_in(after) and after[cell / objects_per_page].held == 0
+    }
+}
+
+proof fn released_every_cell(before: Heap, after: Heap) {
+  require before.is_sound() and only_let_go(before.pages, after.pages, before.held)
+  require after.may_have_garbage == (before.may_have_garbage or not before.held.is_empty())
+  require identical(after, Heap {
+    ..before,
+    pages: after.pages,
+    held: [],
+    next_held: 0,
+    may_have_garbage: after.may_have_garbage,
+  })
+
+  claim after.is_sound() and after.traced() == before.traced()
+
+  prove every cell in 0..after.cells() {
+    after.bits(cell) == Bits { ..before.bits(cell), is_held: false }
+  } by {
+    unfold bits_at(after.pages, cell)
+    unfold bits_at(before.pages, cell)
+  }
+
+  free_count_is_unchanged(before.pages, after.pages)
+  marked_count_is_unchanged(before.pages, after.pages)
+  live_count_is_unchanged(before, after)
+}
+
+proof fn swept_a_page(before: Heap, after: Heap) {
+  require before.is_sound() and before.phase is :sweeping
+  require identical(after, Heap {
+    ..before,
+    pages: after.pages,
+    dirty_pages: after.dirty_pages,
+    phase: after.phase,
+    next_page: after.next_page,
+  })
+
+  spec index = before.next_page
+  spec page = before.pages[index]
+  spec dead = page.used & ~page.marked
+
+  require after.next_page == index + 1
+  require after.phase == if after.next_page == after.pages.size { :resting } else { before.phase }
+  require every other in 0..before.pages.size {
+    other == index or after.pages[other] == before.pages[other]
+  }
+
+  require after.pages[index].used == page.marked and after.pages[index].dirty == (page.dirty | dead)
+  require after.pages[index].marked == 0 and after.pages[index].held == page.held
+  require after.dirty_pages
+    == if page.dirty == 0 and dead != 0 {
+      before.dirty_pages + [u32(index)]
+    } else {
+      before.dirty_pages
+    }
+
+  claim after.is_sound() and after.only_collected_since(before)
+
+  prove every cell in 0..after.cells() {
+    after.bits(cell)
+      == if cell / objects_per_page == index {
+        before.bits(cell).swept()
+      } else {
+        before.bits(cell)
+      }
+  } by {
+    unfold bits_at(after.pages, cell)
+    unfold bits_at(before.pages, cell)
+  }
+
+  prove (after.pages[index].used | after.pages[index].dirty) == (page.used | page.dirty)
+  prove lists_pages(after.pages, after.open_pages, after.dirty_pages)
+  prove every cell in 0..after.cells() { after.is_live_cell(cell) == before.is_live_cell(cell) }
+  prove after.has_clean_cells()
+  free_count_is_unchanged(before.pages, after.pages)
+  live_count_is_unchanged(before, after)
+}
+
+proof fn cleared_a_cell(before: Heap, after: Heap, index: u32, cell: u32) {
+  require before.is_sound() and before.dirty_pages.last() == index
+  require identical(after, Heap {
+    ..before,
+    memory: after.memory,
+    pages: after.pages,
+    open_pages: after.open_pages,
+    dirty_pages: after.dirty_pages,
+    free: after.free,
+  })
+
+  spec page = before.pages[index]
+  spec start = cell * before.slots()
+
+  require cell == index * objects_per_page + page.dirty.trailing_zeros()
+  require after.lists_its_pages() and after.free == before.free + 1
+  require every other in 0..before.pages.size {
+    other == index or after.pages[other] == before.pages[other]
+  }
+
+  require after.pages[index].dirty == (page.dirty & ~bit_of(cell))
+  require after.pages[index].used == page.used
+    and after.pages[index].marked == page.marked
+    and after.pages[index].held == page.held
+
+  require every at, value in after.memory {
+    value == if start <= at < start + before.slots() { 0 } else { before.memory[at] }
+  }
+
+  claim after.is_sound() and after.only_collected_since(before)
+  claim every other in 0..after.cells() {
+    after.bits(other).is_marked == before.bits(other).is_marked
+  }
+
+  one_cell_changed(before.memory, after.memory, before.layout, cell)
+  prove cell / objects_per_page == index and before.bits(cell).is_dirty
+  prove every other in 0..after.cells() {
+    after.bits(other)
+      == if other == cell {
+        Bits { ..before.bits(cell), is_dirty: false }
+      } else {
+        before.bits(other)
+      }
+  } by {
+    unfold bits_at(after.pages, other)
+    unfold bits_at(before.pages, other)
+  }
+
+  prove not before.bits(cell).is_used and not before.bits(cell).is_marked
+  recount_free(before.pages, after.pages, cell)
+  recount_live(before, after, cell)
+  marked_count_is_unchanged(before.pages, after.pages)
+  prove every other in 0..after.cells() { after.is_live_cell(other) == before.is_live_cell(other) }
+  prove after.has_clean_cells()
+  prove after.has_no_dangling_link()
+  prove every other: Int { after.is_marked_link(other) == before.is_marked_link(other) }
+  prove after.marking_misses_nothing()
+  still_reachable(before, after)
+}
