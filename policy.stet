@@ -81,7 +81,6 @@ pub fn forced_chore(settings: Settings, heap: Heap, spent: Int) -> Plan? {
 // before it starts. It's the chore that can start soonest.
 pub fn optional_chore(settings: Settings, heap: Heap, gaps: Gaps, quiet: Ticks) -> (Plan, Int)? {
   proved require heap.is_sound()
-  spec is_near_reserve = heap.free <= settings.reserve + settings.margin
 
   // It picks a chore whenever one is due, and never one that isn't.
   claim match result {
@@ -91,10 +90,10 @@ pub fn optional_chore(settings: Settings, heap: Heap, gaps: Gaps, quiet: Ticks) 
       and not is_due(settings, heap, :clear)
   }
 
-  // Near the reserve or when behind it starts at once, and otherwise when it's likely to fit.
+  // Within the margin or when behind it starts at once, and otherwise when it's likely to fit.
   claim if result is some((plan, wait)) {
     plan.units <= settings.chore_units
-      and if is_near_reserve {
+      and if is_within_margin(settings, heap) {
         plan.reason is :urgent and wait == quiet
       } else if is_behind(settings, heap) {
         plan.reason is :paced and wait == quiet
@@ -148,10 +147,14 @@ pub spec fn is_spared(settings: Settings, heap: Heap, spent: Int) -> Bool {
   limit <= spent and heap.free != 0
 }
 
+spec fn is_within_margin(settings: Settings, heap: Heap) -> Bool {
+  heap.free <= settings.reserve + settings.margin
+}
+
 // At this pace, the allocations from here to the margin wouldn't bring enough gaps for the work.
 spec fn is_behind(settings: Settings, heap: Heap) -> Bool {
   settings.pace != 0
-    and heap.free > settings.reserve + settings.margin
+    and not is_within_margin(settings, heap)
     and heap.work_left() > settings.pace * (heap.free - settings.reserve - settings.margin)
 }
 
@@ -161,7 +164,7 @@ spec fn is_due(settings: Settings, heap: Heap, work: Work) -> Bool {
   if work is not :mark or heap.phase is not :resting { return heap.has_work(work) }
 
   heap.may_have_garbage
-    and (heap.free <= settings.reserve + settings.margin
+    and (is_within_margin(settings, heap)
       or is_behind(settings, heap)
       or heap.allocated_since_cycle_began() >= settings.collect_after)
 }
@@ -169,7 +172,7 @@ spec fn is_due(settings: Settings, heap: Heap, work: Work) -> Bool {
 // Whether a chore of this kind may start once a gap has lasted `quiet` ticks.
 pub spec fn may_start(settings: Settings, heap: Heap, gaps: Gaps, work: Work, quiet: Int) -> Bool {
   if not heap.is_sound() or not is_due(settings, heap, work) { return false }
-  if heap.free <= settings.reserve + settings.margin or is_behind(settings, heap) { return true }
+  if is_within_margin(settings, heap) or is_behind(settings, heap) { return true }
   length = heap.units_ready(work, settings.chore_units) * settings.costs.of(work)
   gaps.is_likely_to_fit(quiet, length, settings.confidence)
 }
