@@ -6,6 +6,8 @@
 
 pub module
 
+part lull_rules
+
 import ./gaps { Gaps }
 import ./heap { Heap }
 import ./policy { Plan }
@@ -124,7 +126,7 @@ pub fn Collector.begin(edit self, arrival: Ticks) fails TimeError {
   // So the order gets the engine soon after it arrives, unless it's behind another order.
   claim if succeeds {
     if arrival > old @now() {
-      arrival <= @now() < arrival + longest_yield(@settings)
+      arrival <= @now() < arrival + most_ticks(@settings, @settings.yield_units)
     } else {
       @now() == old @now()
     }
@@ -235,7 +237,7 @@ pub fn Collector.allocate(edit self) -> Ref fails OutOfMemory | TimeError {
   // than one chore.
   claim @timeline.forced_ticks() == spent + @now() - old @now()
   claim if @settings.forced_limit is some(limit) and old @free() > 0 {
-    @timeline.forced_ticks() <= max(spent, limit - 1 + longest_chore(@settings))
+    @timeline.forced_ticks() <= max(spent, limit - 1 + most_ticks(@settings, @settings.chore_units))
   }
 
   // Whatever work it forces is on the clock, and nothing else is.
@@ -415,7 +417,10 @@ fn Collector.force(edit self, plan: Plan) {
   }
 
   claim old @now() < @now()
-  claim if plan.units <= @settings.chore_units { @now() <= old @now() + longest_chore(@settings) }
+  claim if plan.units <= @settings.chore_units {
+    @now() <= old @now() + most_ticks(@settings, @settings.chore_units)
+  }
+
   claim @heap.only_lost_garbage_since(old @heap)
 
   (start, free) = (@timeline.now, @heap.free)
@@ -436,34 +441,4 @@ fn Collector.work(edit self, work: Work, limit: Units) -> Size {
   units = @heap.work(work, limit)
   @timeline.spend_on_chore(units * @settings.costs.of(work))
   units
-}
-
-// What the receipt of the order being served says so far.
-spec fn Collector.lowest_free(self) -> Int {
-  if @timeline.order is some(order) { order.lowest_free } else { @heap.free }
-}
-
-spec fn ticks_per_unit(settings: Settings, work: Work) -> Int {
-  match work {
-    :mark => settings.costs.mark
-    :sweep => settings.costs.sweep
-    :clear => settings.costs.clear
-  }
-}
-
-spec fn longest_yield(settings: Settings) -> Int {
-  settings.yield_units * max(settings.costs.mark, max(settings.costs.sweep, settings.costs.clear))
-}
-
-spec fn longest_chore(settings: Settings) -> Int {
-  settings.chore_units * max(settings.costs.mark, max(settings.costs.sweep, settings.costs.clear))
-}
-
-// Optional work that began at `start` has run only a little past the arrival, if it ran at all.
-spec fn Collector.has_yielded(self, start: Int, arrival: Int) -> Bool {
-  if start < arrival {
-    start <= @now() < arrival + longest_yield(@settings)
-  } else {
-    @now() == start
-  }
 }
