@@ -120,8 +120,7 @@ pub fn Collector.begin(edit self, arrival: Ticks) fails TimeError {
   // No work starts once the order is waiting, and each piece is short enough to yield.
   claim before Collector.work(collector, _, _) { collector.timeline.now < arrival }
   claim before Heap.work(_, _, limit) { limit <= old @settings.yield_units }
-  claim Heap.work.calls.size == Collector.work.calls.size
-  claim Timeline.spend_on_chore.calls.size == Collector.work.calls.size
+  claim all_work_is_on_the_clock()
 
   // So the order gets the engine soon after it arrives, unless it's behind another order.
   claim if succeeds {
@@ -216,46 +215,27 @@ pub fn Collector.allocate(edit self) -> Ref fails OutOfMemory | TimeError {
   claim never panics except [Heap.allocate]
   claim terminates
 
-  // Above the reserve, the order never waits for a chore, and always gets its object.
+  // Waiting. There's none above the reserve, and no order is let off a chore that it owes.
   claim before Heap.work(memory, _, _) { memory.free <= old @settings.reserve }
   claim if old @free() > @settings.reserve { succeeds and @now() == old @now() }
+  claim if (old self).owes_a_chore() { fails TimeError or @now() > old @now() }
 
-  // Nor does it once it has reached its limit, while anything is free. The work is only put off.
-  spec spent = old @timeline.forced_ticks()
-  spec is_spared = policy.is_spared(old @settings, old @heap, spent)
-  claim if is_spared { succeeds and @now() == old @now() and Heap.work never called }
-  claim if is_spared {
-    @free() == old @free() - 1 and @heap.work_left() >= (old @heap).work_left()
+  // The limit.
+  claim @has_kept_to_its_limit_since(old self)
+  claim if (old self).is_spared() {
+    succeeds and Heap.work never called and @only_put_off_work_since(old self)
   }
 
-  // Under the limit, or with none, it's never let off a chore.
-  claim if old @free() <= @settings.reserve and not is_spared and not (old @heap).is_settled() {
-    fails TimeError or @now() > old @now()
-  }
+  // The clock and the receipt.
+  claim all_work_is_on_the_clock() and @has_kept_its_receipt_since(old self)
 
-  // Just those ticks count toward the limit. While anything is free, an order goes past it by less
-  // than one chore.
-  claim @timeline.forced_ticks() == spent + @now() - old @now()
-  claim if @settings.forced_limit is some(limit) and old @free() > 0 {
-    @timeline.forced_ticks() <= max(spent, limit - 1 + most_ticks(@settings, @settings.chore_units))
-  }
-
-  // Whatever work it forces is on the clock, and nothing else is.
-  claim Heap.work.calls.size == Collector.work.calls.size
-  claim Timeline.spend_on_chore.calls.size == Collector.work.calls.size
-
-  // Memory runs out only when no object could be freed.
+  // Running out. It fails only if no object could be freed, or the order could never finish.
   claim if fails OutOfMemory { @free() == 0 and @heap.is_full() }
-  claim @heap.holds_no_more_than(old @heap, if succeeds { result } else { none })
-
-  // Chores only add to what's free, so the low point of this call is at one end of it.
-  claim @lowest_free() == min((old self).lowest_free(), @free())
-
-  // Time runs out only for an order that could never finish.
   claim if fails TimeError { @now() > ticks.last_tick }
 
-  // No reachable object is lost or changed, and the new one is blank and is none of them.
+  // The heap. No reachable object is lost or changed, and the new one is blank and is none of them.
   claim @heap.keeps_all_but(old @heap, :nowhere)
+  claim @heap.holds_no_more_than(old @heap, if succeeds { result } else { none })
   claim if succeeds {
     @heap.can_reach(result)
       and not (old @heap).can_reach(result)
@@ -263,29 +243,9 @@ pub fn Collector.allocate(edit self) -> Ref fails OutOfMemory | TimeError {
       and every index in 0..@heap.layout.words { @word(result, index) == 0 }
   }
 
-  while policy.forced_chore(@settings, @heap, @timeline.forced_ticks()) is some(plan) {
-    invariant @is_serving() and @lowest_free() == (old self).lowest_free()
-
-    // It only goes around again when nothing was free.
-    invariant (@now() == old @now() and identical(@heap, old @heap))
-      or (@now() > old @now() and old @free() == 0)
-
-    decreases @heap.work_left()
-
-    if @timeline.now > ticks.last_tick { fail TimeError.past_last_tick }
-    @force(plan)
-    if @heap.free > 0 { break }
-  }
-
-  // Whatever was forced has left the receipt's low point alone.
-  prove @is_serving() and @lowest_free() == (old self).lowest_free() <= @free()
-  proof if @heap.free == 0 { heap.settled_and_out_of_room(@heap) }
-  if @heap.free == 0 { fail OutOfMemory {} }
-  spec collected = @heap
-  object = @heap.allocate()
-  @timeline.note_free(@heap.free)
-  proof if collected.can_reach(object) { heap.reachable_objects_are_live(collected, object) }
-  object
+  if @forced_chore() is some(plan) { @force(plan) }
+  if @heap.free == 0 { @collect_until_free() }
+  @take_object()
 }
 
 // Whether an object is yet to be collected. Any other use of one that has been is a panic, and so
@@ -408,21 +368,53 @@ fn Collector.try_chore(edit self, plan: Plan, arrival: Ticks) {
   @chores.push(Chore { work, reason, start, end, units, free, was_dropped: has_more })
 }
 
-fn Collector.force(edit self, plan: Plan) {
-  proved require @heap.has_work(plan.work)
-  claim 0 <= @heap.work_left() < (old @heap).work_left()
-  claim if old @is_serving() { @lowest_free() == (old self).lowest_free() }
-  claim if old @is_serving() {
-    @timeline.forced_ticks() == old @timeline.forced_ticks() + @now() - old @now()
+// The chore that the order's next allocation has to wait for, if there is one.
+fn Collector.forced_chore(self) -> Plan? {
+  proved require @is_serving()
+
+  policy.forced_chore(@settings, @heap, @timeline.forced_ticks())
+}
+
+// With nothing free, the order waits for as many chores as it takes to free an object.
+fn Collector.collect_until_free(edit self) fails OutOfMemory | TimeError {
+  proved require @is_serving()
+
+  while @heap.free == 0 {
+    invariant @has_only_forced_chores_since(old self)
+    decreases @heap.work_left()
+
+    plan = @forced_chore() else {
+      proof heap.settled_and_out_of_room(@heap)
+      fail OutOfMemory {}
+    }
+
+    @force(plan)
+  }
+}
+
+// Hands a free object to the order.
+fn Collector.take_object(edit self) -> Ref {
+  proved require @heap.free > 0
+
+  object = @heap.allocate()
+  @timeline.note_free(@heap.free)
+  proof if (old @heap).can_reach(object) { heap.reachable_objects_are_live(old @heap, object) }
+  object
+}
+
+// Does a whole chore while the order waits, unless it would start after the last tick.
+fn Collector.force(edit self, plan: Plan) fails TimeError {
+  proved require @is_serving() and @heap.has_work(plan.work) and plan.units <= @settings.chore_units
+  claim @has_only_forced_chores_since(old self)
+  claim fails == (old @now() > ticks.last_tick)
+  claim if succeeds {
+    0 <= @heap.work_left() < (old @heap).work_left()
+      and old @now() < @now() <= old @now() + most_ticks(@settings, @settings.chore_units)
+  } else {
+    identical(self, old self)
   }
 
-  claim old @now() < @now()
-  claim if plan.units <= @settings.chore_units {
-    @now() <= old @now() + most_ticks(@settings, @settings.chore_units)
-  }
-
-  claim @heap.only_lost_garbage_since(old @heap)
-
+  if @timeline.now > ticks.last_tick { fail TimeError.past_last_tick }
   (start, free) = (@timeline.now, @heap.free)
   units = @work(plan.work, plan.units)
   @chores.push(Chore { work: plan.work, reason: :forced, start, end: @timeline.now, units, free })
