@@ -27,8 +27,10 @@ pub type Ref { cell: u32, serial: Int }
 
 Ref is Equal
 
-// The kinds of work. One unit of marking follows one root or all the links of one object, one unit
-// of sweeping sorts one page into live and dead, and one unit of clearing zeroes one dead object.
+// The kinds of work. One unit of marking follows one root, one held object (which the order being
+// served has made or unlinked) or all the links of one object, and a cycle's marking ends with a
+// unit that finds nothing left. One unit of sweeping sorts one page into live and dead, and one
+// unit of clearing zeroes one dead object.
 pub type Work = mark | sweep | clear
 
 pub type Phase = resting | marking | sweeping

@@ -13,7 +13,10 @@ pub type Pace = Int where 0 <= it <= 1 << 30
 
 // How long one work unit of each kind takes.
 pub data Costs {
-  mark: TicksPerUnit = 6,   // Following one root, or all the links of one object.
+  // Following one root, one object that the order being served has made or unlinked, or all the
+  // links of one object. Finding that nothing is left to follow is a unit too.
+  mark: TicksPerUnit = 6,
+
   sweep: TicksPerUnit = 4,  // Finding the dead objects of one page.
   clear: TicksPerUnit = 3,  // Zeroing one dead object.
 }
@@ -22,7 +25,11 @@ pub data Costs {
 pub data Settings {
   layout: Layout = Layout {},
   costs: Costs = Costs {},
-  reserve: Size = 2048,  // With this much free or less, each allocation is forced to do a chore.
+
+  // With this much free or less, each allocation is forced to do a chore, unless its order has
+  // reached `forced_limit`. With nothing free it's forced to do as many as it takes, even then.
+  reserve: Size = 2048,
+
   margin: Size = 2048,  // This close to the reserve, a chore starts in any gap.
   collect_after: Size = 4096,  // Further from it, a cycle is due after this many allocations.
   chore_units: Units = 64,  // The most work in one chore.

@@ -10,11 +10,15 @@ const depth = 200
 
 pub const layout = Layout { pages: 1024, links: 2, words: 1, roots: prices }
 
-// A level's links and word, and then those of a resting order or a trade.
+// A level links to the two ends of its queue, and its word is the queue's length.
 const oldest = 0
 const newest = 1
 const count = 0
+
+// A resting order links to the one behind it in the queue. A trade links to nothing.
 const next = 0
+
+// The word of a resting order is the shares that it has left, and that of a trade is those traded.
 const shares = 0
 
 pub type Price = Int where 0 <= it < prices

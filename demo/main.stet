@@ -66,8 +66,11 @@ fn main() -> u8 {
   options = cli.read<Options>("demo") catch e { return cli.report(e) }
   orders = market.orders(options.orders, options.seed)
   settings = Settings { layout: book.layout }
-  never_due = Settings { ..settings, margin: 0, collect_after: 1 << 56 }
   predicted = trade(settings, orders)
+
+  // With no margin, no pace and a count of allocations that's never reached, nothing makes a cycle
+  // due until free memory is down to the reserve.
+  never_due = Settings { ..settings, margin: 0, collect_after: 1 << 56 }
 
   Console.print("{orders.size.with_commas()} orders. Times are in ticks.\n")
   print_row("Collecting", [
