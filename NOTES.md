@@ -33,6 +33,5 @@ SPEC.md and README.md give the rest.
 - No cycle begins unless the heap has changed since the last one began, so a long silence costs nothing. Just two things count as a change, and storing a word isn't one of them:
   - An order that made or unlinked an object finishes. Storing a root or a link over the same target counts as unlinking it.
   - While marking is under way, an order stores an object in a root or a link, and it isn't one that this order has made or unlinked.
-- A dead object counts as free only once it has been cleared.
 - After `OutOfMemory` the order is still being served. Its earlier changes are in place, and it still keeps all that it made or unlinked.
 - Another collector accepts a Ref if it has an object in the same cell with the same serial.

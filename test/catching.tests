@@ -90,6 +90,26 @@ test "a catch of any failure gets the handler's own, and isn't entered if there'
   expect not rejects and report.orders == 3
 }
 
+// A generic wrapper, written as README.md says.
+fn replay_at<E>(
+  arrivals: [Ticks],
+  handler: fn(edit Collector, Ticks) -> Ticks fails E | TimeError,
+) -> replay.Report fails E | TimeError {
+  replay.run(Settings {}, arrivals, at => at, handler)
+}
+
+test "a failure is caught at the call of a generic wrapper" {
+  _ = replay_at([0, 100, 50], (edit heap, _) => {
+    _ = heap.allocate()
+    40
+  }) catch TimeError(e) {
+    expect e == :out_of_order(50, 100)
+    return
+  }
+
+  panic("nothing was caught")
+}
+
 // What an order makes its handler do.
 type Job = allocate | fill_the_heap | reject | outlast_the_clock | replay_backwards
 

@@ -8,14 +8,21 @@ project=$(mktemp -d)
 trap 'rm -rf "$project"' EXIT
 cd "$project"
 
-stet new . tool empty
+# Prints README.md's code block in this language.
+readme_block() {
+  sed -n '/^```'"$1"'$/,/^```$/p' "$package/README.md" | grep -v '^```'
+}
+
+stet new orders tool empty
+cd orders
 stet add "$package" local/lull
 for tests in importer.tests catching.tests; do
   sed 's|^import lull|import local/lull|' "$package/test/$tests" > "src/$tests"
 done
-sed -n '/^```stet$/,/^```$/p' "$package/README.md" | grep -v '^```' > src/main.stet
+readme_block stet > src/main.stet
 stet test
-stet run | grep '^order [0-9]* waited [0-9]* ticks$'
+stet run > printed
+readme_block text | diff - printed
 
 # With an order out of order, the example says what's wrong by a catch on the call of the replay.
 cp src/main.stet example
