@@ -213,6 +213,7 @@ pub fn Heap.release(edit self) {
 
   if not @held.is_empty() { @may_have_garbage = true }
   for at, cell in @held {
+    // Every held cell is let go, so a page's bits can all go at once.
     invariant only_let_go(old @pages, @pages, @held[..at])
 
     @pages[page_of(cell)].held = 0
@@ -462,7 +463,7 @@ fn Heap.hold(edit self, cell: u32) {
   }
 
   claim @held == if (old self).bits(cell).is_held { old @held } else { old @held + [cell] }
-  claim @traced() == (old self).traced() by { marked_count_is_unchanged(old @pages, @pages) }
+  claim @traced() == (old self).traced()
 
   claim if lists_pages(old @pages, @open_pages, @dirty_pages) {
     lists_pages(@pages, @open_pages, @dirty_pages)
